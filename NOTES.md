@@ -1,0 +1,25 @@
+# Notes
+
+## Open questions for the owner
+1. **Should a finding that rests on very few workers be kept from the factory altogether?** Today
+   the factory is told every issue's status, scope and rating. If management knows that only one
+   worker could have raised an issue, such as maternity pay, "suspected" points to her. If it knows
+   the standards, "widespread" can likewise imply evidence from a small department. No count is
+   shown in these cases, but an inspector should read the report before sending it.
+2. **What is a "group"?** We took the strict reading: the workers who reported a violation are a
+   group, and so are those who didn't. So with a minimum of 5, neither "1 of 20" nor "20 of 20" is
+   shown. The price is that a small inspection gives the factory few numbers.
+3. **Can management's records overturn a finding when other evidence backs them?** The spec only
+   says that they can't alone. Today no document or observation of compliance lowers a finding,
+   since a violation may be hidden on the day of the visit. The inspector sees the conflict.
+4. **Which rating scale is wanted?** The spec gives none. The one in README.md is ours.
+
+## Rules that must always hold
+1. A worker counts once on an issue, however often they repeat it.
+2. Management's records never erase or weaken a finding.
+3. An issue is established only if it meets the inspector's standard, and a sign of a violation is
+   never dismissed as unsupported.
+4. The factory's version never names an interviewee.
+5. The factory's version never counts a group of workers smaller than the minimum, and no such
+   count can be had by subtracting an issue's numbers from each other.
+6. The factory is told the same status, scope and rating as the inspector.
