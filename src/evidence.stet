@@ -47,7 +47,14 @@ pub fn workers_saying(evidence: [Evidence], stance: Stance) -> Set<Text> {
 // A worker who both reports and denies a violation counts as reporting it, in whichever order,
 // since a denial may have been coached.
 pub fn count_workers(evidence: [Evidence]) -> Headcount {
+  claim (result.reporting > 0)
+    == any item in evidence { item.source is :interview(_) and item.shows == :violation }
+
   reporting = workers_saying(evidence, :violation)
+  prove every item in evidence {
+    if item.source is :interview(worker) and item.shows == :violation { reporting.has(worker) }
+  }
+
   not_reporting = workers_saying(evidence, :compliance).difference(reporting)
   Headcount { reporting: reporting.size, not_reporting: not_reporting.size }
 }

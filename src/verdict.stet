@@ -1,0 +1,106 @@
+// Weighs an issue's evidence against the inspector's standard.
+import json { Json }
+import ./evidence { Evidence, Headcount, Tally }
+
+pub type Positive = Int where it >= 1
+pub type Percent = Int where 0 <= it <= 100
+pub type SourceKinds = Int where 1 <= it <= 3
+
+// Any one of these establishes a violation: enough workers, enough kinds of source, or a source
+// that suffices by itself.
+pub data EstablishedWhen {
+  workers: Positive,
+  percent: Percent,
+  source_kinds: SourceKinds,
+  observation_suffices: Bool = false,
+  admission_suffices: Bool = false,
+}
+
+// Either of these makes it widespread: enough workers, or enough departments.
+pub data WidespreadWhen { workers: Positive, percent: Percent, departments: Positive }
+
+pub data Standard { established: EstablishedWhen, widespread: WidespreadWhen }
+
+pub type Severity = minor | serious | zero_tolerance
+
+pub Standard is Json
+pub Severity is Json
+
+pub type Status = unsupported | suspected | established
+pub type Scope = isolated | widespread
+
+// These are in order, from best to worst.
+pub table Rating | label: Str {
+  no_finding     | "no finding"
+  follow_up      | "follow up"
+  low            | "low"
+  medium         | "medium"
+  high           | "high"
+  critical       | "critical"
+}
+
+// An unsupported issue has no scope.
+pub data Verdict { status: Status, scope: Scope?, rating: Rating }
+
+// True if at least `workers` report a violation, and they're at least `percent` of those asked.
+fn workers_agree(count: Headcount, workers: Positive, percent: Percent) -> Bool {
+  claim result
+    == (count.reporting >= workers
+      and count.reporting * (100 - percent) >= count.not_reporting * percent)
+
+  count.reporting >= workers and i128(count.reporting) * 100 >= i128(count.asked()) * percent
+}
+
+fn EstablishedWhen.is_met(self, tally: Tally) -> Bool {
+  workers_agree(tally.workers, @workers, @percent)
+    or tally.source_kinds() >= @source_kinds
+    or (@observation_suffices and tally.is_observed)
+    or (@admission_suffices and tally.is_admitted)
+}
+
+fn WidespreadWhen.is_met(self, tally: Tally) -> Bool {
+  workers_agree(tally.workers, @workers, @percent) or tally.departments >= @departments
+}
+
+table rate_violation(severity: Severity, scope: Scope) -> Rating {
+  :minor          | :isolated   => :low
+  :minor          | :widespread => :medium
+  :serious        | :isolated   => :medium
+  :serious        | :widespread => :high
+  :zero_tolerance | _           => :critical
+}
+
+fn judge(tally: Tally, standard: Standard, severity: Severity) -> Verdict {
+  if tally.source_kinds() == 0 {
+    return Verdict { status: :unsupported, scope: none, rating: :no_finding }
+  }
+
+  scope: Scope = if standard.widespread.is_met(tally) { :widespread } else { :isolated }
+  if standard.established.is_met(tally) {
+    Verdict { status: :established, scope, rating: rate_violation(severity, scope) }
+  } else {
+    Verdict { status: :suspected, scope, rating: :follow_up }
+  }
+}
+
+pub fn weigh(items: [Evidence], standard: Standard, severity: Severity) -> Verdict {
+  claim (result.status == :established) == standard.established.is_met(Tally.of(items))
+
+  // No sign of a violation is dismissed, and no factory is accused without one.
+  claim (result.status == :unsupported) == items.all(item => item.shows == :compliance)
+  claim (result.rating == :no_finding) == (result.status == :unsupported)
+  claim (result.scope is none) == (result.status == :unsupported)
+
+  // Being isolated never softens the rating of something like child labor.
+  claim (result.rating == :critical)
+    == (result.status == :established and severity == :zero_tolerance)
+
+  judge(Tally.of(items), standard, severity)
+}
+
+pub fn worst(ratings: [Rating]) -> Rating {
+  claim every rating in ratings { Int(rating) <= Int(result) }
+  claim if ratings.is_empty() { result == :no_finding } else { ratings.has(result) }
+
+  ratings.max_by(rating => Int(rating)) else :no_finding
+}
