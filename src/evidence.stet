@@ -1,5 +1,6 @@
 // The evidence on one issue, and how it's counted.
 import json { Json }
+import ./counting { count_different, set_counts_each_once }
 
 pub type Source =
   | interview(Text)    // holds the interviewee's identifier
@@ -29,12 +30,42 @@ pub data Tally {
   is_in_other_documents: Bool,
 }
 
-// Returns the workers who took this stance at least once.
-pub fn workers_saying(evidence: [Evidence], stance: Stance) -> Set<Text> {
+pub spec fn has_said(evidence: [Evidence], worker: Text, stance: Stance) -> Bool {
+  any item in evidence { item.source == :interview(worker) and item.shows == stance }
+}
+
+// These three lists have a name for each matching item of evidence, with repeats.
+pub spec fn speakers(evidence: [Evidence], stance: Stance) -> [Text] {
+  claim every worker: Text { result.has(worker) == has_said(evidence, worker, stance) }
+
+  evidence.filter_map(item => if item.source is :interview(worker) and item.shows == stance {
+    some(worker)
+  } else {
+    none
+  })
+}
+
+pub spec fn deniers(evidence: [Evidence]) -> [Text] {
   claim every worker: Text {
     result.has(worker)
-      == any item in evidence { item.source == :interview(worker) and item.shows == stance }
+      == (has_said(evidence, worker, :compliance) and not has_said(evidence, worker, :violation))
   }
+
+  speakers(evidence, :compliance).filter(worker => not has_said(evidence, worker, :violation))
+}
+
+pub spec fn places(evidence: [Evidence]) -> [Text] {
+  claim every name: Text {
+    result.has(name)
+      == any item in evidence { item.department == name and item.shows == :violation }
+  }
+
+  evidence.filter(item => item.shows == :violation).map(item => item.department)
+}
+
+// Returns the workers who took this stance at least once.
+pub fn workers_saying(evidence: [Evidence], stance: Stance) -> Set<Text> {
+  claim every worker: Text { result.has(worker) == has_said(evidence, worker, stance) }
 
   var workers = Set<Text>()
   for item in evidence {
@@ -47,6 +78,8 @@ pub fn workers_saying(evidence: [Evidence], stance: Stance) -> Set<Text> {
 // A worker who both reports and denies a violation counts as reporting it, in whichever order,
 // since a denial may have been coached.
 pub fn count_workers(evidence: [Evidence]) -> Headcount {
+  claim result.reporting == count_different(speakers(evidence, :violation))
+  claim result.not_reporting == count_different(deniers(evidence))
   claim (result.reporting > 0)
     == any item in evidence { item.source is :interview(_) and item.shows == :violation }
 
@@ -56,21 +89,21 @@ pub fn count_workers(evidence: [Evidence]) -> Headcount {
   }
 
   not_reporting = workers_saying(evidence, :compliance).difference(reporting)
+  proof set_counts_each_once(reporting, speakers(evidence, :violation))
+  proof set_counts_each_once(not_reporting, deniers(evidence))
   Headcount { reporting: reporting.size, not_reporting: not_reporting.size }
 }
 
-fn affected_departments(evidence: [Evidence]) -> Set<Text> {
-  claim every name: Text {
-    result.has(name)
-      == any item in evidence { item.department == name and item.shows == :violation }
-  }
+fn count_departments(evidence: [Evidence]) -> Size {
+  claim result == count_different(places(evidence))
 
   var departments = Set<Text>()
   for item in evidence {
     if item.shows == :violation { departments.add(item.department) }
   }
 
-  departments
+  proof set_counts_each_once(departments, places(evidence))
+  departments.size
 }
 
 pub fn source_shows(evidence: [Evidence], source: Source, stance: Stance) -> Bool {
@@ -80,7 +113,7 @@ pub fn source_shows(evidence: [Evidence], source: Source, stance: Stance) -> Boo
 pub fn Tally.of(evidence: [Evidence]) -> Tally {
   Tally {
     workers: count_workers(evidence),
-    departments: affected_departments(evidence).size,
+    departments: count_departments(evidence),
     is_observed: source_shows(evidence, :observation, :violation),
     is_admitted: source_shows(evidence, :management_record, :violation),
     is_in_other_documents: source_shows(evidence, :other_document, :violation),

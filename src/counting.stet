@@ -1,0 +1,38 @@
+// What it means to count names once each. Only claims and proofs use this.
+
+spec fn without_repeats(names: [Text]) -> [Text] {
+  claim result.all_distinct(name => name)
+  claim every name: Text { result.has(name) == names.has(name) }
+
+  last = names.last() else return []
+  earlier = without_repeats(names[..names.size - 1])
+  if earlier.has(last) { earlier } else { earlier + [last] }
+}
+
+pub spec fn count_different(names: [Text]) -> Int { without_repeats(names).size }
+
+pub proof fn set_counts_each_once(set: Set<Text>, names: [Text]) {
+  require every name: Text { set.has(name) == names.has(name) }
+
+  claim set.size == count_different(names)
+
+  pigeonhole(set.keys(), name => name, without_repeats(names))
+  pigeonhole(without_repeats(names), name => name, set.keys())
+}
+
+pub proof fn same_names_same_count(a: [Text], b: [Text]) {
+  require every name: Text { a.has(name) == b.has(name) }
+
+  claim count_different(a) == count_different(b)
+
+  pigeonhole(without_repeats(a), name => name, without_repeats(b))
+  pigeonhole(without_repeats(b), name => name, without_repeats(a))
+}
+
+pub proof fn one_name_counts_once(names: [Text], only: Text) {
+  require every name in names { name == only }
+
+  claim count_different(names) <= 1
+
+  pigeonhole(without_repeats(names), name => name, [only])
+}
