@@ -1,5 +1,7 @@
 // Short ways for tests to write their inputs.
+import time
 import ./evidence { Evidence, Source, Stance }
+import ./form { Department, Entry, Form, Question }
 import ./verdict { EstablishedWhen, Standard, WidespreadWhen }
 
 pub fn reports(worker: Str, department: Str = "Sewing") -> Evidence {
@@ -23,4 +25,32 @@ pub const usual = Standard {
 pub fn interviews(reporting: Int, denying: Int, department: Str = "Sewing") -> List<Evidence> {
   List.filled_by(reporting, n => reports("{department} R{n}", department))
     + List.filled_by(denying, n => denies("{department} D{n}", department))
+}
+
+// A form with one question and three departments, which lists each worker that the evidence names.
+pub fn form_with(items: [Evidence]) -> Form {
+  departments = ["Cutting", "Sewing", "Boiler"].map(name => {
+    var interviewees = List<Text>()
+    for item in items {
+      if item.source is :interview(id) and item.department == name { interviewees.push_unique(id) }
+    }
+
+    Department { name, interviewees }
+  })
+
+  Form {
+    factory: "Lotus",
+    date: time.Date { year: 2027, month: 1, day: 5 },
+    minimum_group: 3,
+    standard: usual,
+    departments,
+    questions: [Question { id: "pay", text: "Is overtime paid?", severity: :serious }],
+    evidence: items.map(item => Entry {
+      question: "pay",
+      source: item.source,
+      department: item.department,
+      shows: item.shows,
+      note: item.note,
+    }),
+  }
 }

@@ -1,0 +1,122 @@
+// A checked inspection, with its evidence sorted into issues.
+import time
+import ./evidence { Evidence }
+import ./form { Entry, Form, GroupSize }
+import ./names { NameKey }
+import ./verdict { Severity, Standard, Verdict, weigh }
+
+pub data Issue {
+  id: Text,
+  question: Text,
+  severity: Severity,
+  standard: Standard,
+  evidence: List<Evidence>,
+}
+
+pub fn Issue.verdict(self) -> Verdict { weigh(@evidence, @standard, @severity) }
+
+// The evidence spells each worker and department as the form's list of departments does.
+pub type Inspection {
+  pub readonly factory: Text,
+  pub readonly date: time.Date,
+  pub readonly minimum_group: GroupSize,
+  pub readonly departments: List<Text>,
+  pub readonly interviewees: List<Text>,
+  pub readonly issues: List<Issue>,
+}
+
+pub type NameKind = question | department | interviewee
+
+// `entry` is a position in the form's evidence, from 0.
+pub type Problem =
+  | blank_name(NameKind)
+  | listed_twice(kind: NameKind, name: Text)
+  | not_listed(entry: Int, kind: NameKind, name: Text)
+  | no_department(entry: Int)
+  | wrong_department(entry: Int, worker: Text, listed: Text)
+
+pub Problem is Shown {
+  fn text(self) -> Text {
+    match self {
+      :blank_name(kind) => "each {kind} needs a name with a letter or a digit"
+      :listed_twice(kind, name) => "{kind} '{name}' is listed twice"
+      :not_listed(entry, kind, name) => "evidence[{entry}]: {kind} '{name}' isn't listed"
+      :no_department(entry) => "evidence[{entry}]: a document or an observation needs a department"
+      :wrong_department(entry, worker, listed) =>
+        "evidence[{entry}]: interviewee '{worker}' is listed under '{listed}'"
+    }
+  }
+}
+
+// Finds what the form lists, by any spelling of its name.
+type Directory<T: Owned> { kind: NameKind, items: Map<NameKey, T> = Map() }
+
+fn Directory.add(edit self, name: Str, take item: T) {
+  key = names.key(name)
+  if names.is_blank(key) { fail Problem.blank_name(@kind) }
+  if @items.has(key) { fail Problem.listed_twice(@kind, name) }
+  @items[key] = item
+}
+
+// An unlisted name is refused, because a mistyped identifier would count as a second worker.
+fn Directory.find(self, name: Str, entry: Int) -> edit T fails Problem {
+  @items.get(names.key(name)) else fail Problem.not_listed(entry, @kind, name)
+}
+
+data Worker { id: Text, department: Text }
+data Roster { departments: Directory<Text>, workers: Directory<Worker> }
+
+fn Roster.of(entered: Form) -> Roster {
+  var departments = Directory<Text> { kind: :department }
+  var workers = Directory<Worker> { kind: :interviewee }
+  for department in entered.departments {
+    departments.add(department.name, department.name)
+    for id in department.interviewees {
+      workers.add(id, Worker { id, department: department.name })
+    }
+  }
+
+  Roster { departments, workers }
+}
+
+fn Roster.resolve(self, entry: Entry, at: Int) -> Evidence {
+  Entry { source, shows, note, .. } = entry
+  :interview(id) = source else {
+    name = entry.department else fail Problem.no_department(at)
+    return Evidence { source, department: @departments.find(name, at), shows, note }
+  }
+
+  worker = @workers.find(id, at)
+  if entry.department is some(name) and @departments.find(name, at) != worker.department {
+    fail Problem.wrong_department(at, worker.id, worker.department)
+  }
+
+  Evidence { source: :interview(worker.id), department: worker.department, shows, note }
+}
+
+pub fn Inspection.of(entered: Form) -> Inspection fails Problem {
+  roster = Roster.of(entered)
+  var issues = Directory<Issue> { kind: :question }
+  for question in entered.questions {
+    issues.add(question.id, Issue {
+      id: question.id,
+      question: question.text,
+      severity: question.severity,
+      standard: question.standard else entered.standard,
+      evidence: [],
+    })
+  }
+
+  for at, entry in entered.evidence {
+    issues.find(entry.question, at).evidence.push(roster.resolve(entry, at))
+  }
+
+  Inspection {
+    factory: entered.factory,
+    date: entered.date,
+    minimum_group: entered.minimum_group,
+    departments: roster.departments.items.values(),
+    interviewees: roster.workers.items.map((_, worker) => worker.id),
+    issues: issues.items.values(),
+  }
+}

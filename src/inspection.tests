@@ -1,0 +1,62 @@
+import ./form { Department, Question }
+import ./samples { form_with, reports, usual }
+
+fn entry_from(source: evidence.Source, department: Text? = none, question: Str = "pay") -> Entry {
+  Entry { question, source, department, shows: :violation }
+}
+
+fn with_second_entry(entry: Entry) -> Inspection {
+  var entered = form_with([reports("W1")])
+  entered.evidence.push(entry)
+  Inspection.of(entered)
+}
+
+test "another spelling is the same worker, question and department" {
+  entry = entry_from(:interview(each("w-1", "W១")), each(none, some("SEWING ")), "Pay")
+  expect with_second_entry(entry).issues[0].evidence == [reports("W1"), reports("W1")]
+}
+
+test "evidence has to name what the form lists" {
+  expect with_second_entry(entry_from(:interview("W2"))) fails :not_listed(1, :interviewee, "W2")
+  expect with_second_entry(entry_from(:observation, "Dye")) fails :not_listed(1, :department, "Dye")
+  expect with_second_entry(entry_from(:observation, "Sewing", "x")) fails :not_listed(
+    1,
+    :question,
+    "x",
+  )
+}
+
+test "evidence needs the right department" {
+  expect with_second_entry(entry_from(:observation)) fails :no_department(1)
+  expect with_second_entry(entry_from(:interview("W1"), "Boiler")) fails :wrong_department(
+    1,
+    "W1",
+    "Sewing",
+  )
+}
+
+fn with_department(name: Str, interviewee: Str) -> Inspection {
+  var entered = form_with([reports("W1")])
+  entered.departments.push(Department { name, interviewees: [interviewee] })
+  Inspection.of(entered)
+}
+
+test "a name is listed once, and isn't blank" {
+  expect with_department("Dye", "w 1") fails :listed_twice(:interviewee, "w 1")
+  expect with_department("sewing", "W2") fails :listed_twice(:department, "sewing")
+  expect with_department("Dye", " ") fails :blank_name(:interviewee)
+
+  var entered = form_with([])
+  entered.questions.push(Question { id: "PAY", text: "", severity: :minor })
+  expect Inspection.of(entered) fails :listed_twice(:question, "PAY")
+}
+
+test "each question is weighed on its own evidence, by its own standard if it has one" {
+  var entered = form_with([reports("W1")]), lenient = usual
+  lenient.established.workers = 1
+  entered.questions.push(Question { id: "age", text: "", severity: :minor, standard: lenient })
+  entered.questions.push(Question { id: "heat", text: "", severity: :minor })
+  entered.evidence.push(entry_from(:interview("W1"), question: "age"))
+  statuses = Inspection.of(entered).issues.map(issue => issue.verdict().status)
+  expect statuses == [:suspected, :established, :unsupported]
+}
