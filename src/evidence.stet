@@ -124,3 +124,8 @@ pub fn Tally.of(evidence: [Evidence]) -> Tally {
 pub fn Tally.source_kinds(self) -> Int {
   Int(@workers.reporting > 0) + Int(@is_observed) + Int(@is_admitted or @is_in_other_documents)
 }
+
+// Departments come in order of name, since the order of entry could show who spoke first.
+pub fn by_department(evidence: [Evidence]) -> Map<Text, List<Evidence>> {
+  evidence.sorted_by(item => item.department[..]).group_by(item => item.department)
+}

@@ -20,7 +20,6 @@ pub type Inspection {
   pub readonly factory: Text,
   pub readonly date: time.Date,
   pub readonly minimum_group: GroupSize,
-  pub readonly departments: List<Text>,
   pub readonly interviewees: List<Text>,
   pub readonly issues: List<Issue>,
 }
@@ -115,7 +114,6 @@ pub fn Inspection.of(entered: Form) -> Inspection fails Problem {
     factory: entered.factory,
     date: entered.date,
     minimum_group: entered.minimum_group,
-    departments: roster.departments.items.values(),
     interviewees: roster.workers.items.map((_, worker) => worker.id),
     issues: issues.items.values(),
   }

@@ -1,0 +1,97 @@
+// The full report, which names interviewees and is only for inspectors.
+import ./evidence {
+  Evidence, Source, Tally, by_department, count_workers, source_shows, workers_saying,
+}
+import ./inspection { Inspection, Issue }
+import ./verdict { EstablishedWhen, WidespreadWhen }
+import ./wording { heading, one_line, share, summary }
+
+pub fn render(inspected: Inspection) -> Text {
+  var report =
+    "INSPECTOR'S REPORT\nConfidential: this identifies workers. Never give it to the factory.\n\n"
+  report += summary(
+    inspected.factory,
+    inspected.date,
+    inspected.issues.map(issue => issue.verdict()),
+  )
+  for issue in inspected.issues { report += render_issue(issue) }
+  report
+}
+
+fn render_issue(issue: Issue) -> Text {
+  var section = heading(issue.id, issue.question, issue.verdict())
+  if issue.evidence.is_empty() { return section + "  No evidence was entered.\n" }
+
+  tally = Tally.of(issue.evidence)
+  section += """
+      Severity: {issue.severity.name.replace("_", " ")}
+      To be established: {describe_established(issue.standard.established)}
+      To be widespread: {describe_widespread(issue.standard.widespread)}
+      Workers reporting a violation: {share(tally.workers)}
+      Kinds of source showing it: {tally.source_kinds()}
+      Departments showing it: {tally.departments}
+
+    """
+  for conflict in conflicts(issue.evidence) { section += "  Conflict: {conflict}\n" }
+  for department, items in by_department(issue.evidence) {
+    section += render_department(department, items)
+  }
+
+  section
+}
+
+fn describe_workers(workers: Int, percent: Int) -> Text {
+  "{workers.with_noun("worker", "workers")} and {percent}% of those asked"
+}
+
+fn describe_established(rule: EstablishedWhen) -> Text {
+  var ways = describe_workers(rule.workers, rule.percent)
+  ways += ", or {rule.source_kinds.with_noun("kind", "kinds")} of source"
+  if rule.observation_suffices { ways += ", or an observation" }
+  if rule.admission_suffices { ways += ", or management's own records" }
+  ways
+}
+
+fn describe_widespread(rule: WidespreadWhen) -> Text {
+  departments = rule.departments.with_noun("department", "departments")
+  "{describe_workers(rule.workers, rule.percent)}, or {departments}"
+}
+
+fn describe_source(source: Source) -> Text {
+  match source {
+    :interview(worker) => "interview with {one_line(worker)}"
+    :observation => "observation"
+    :management_record => "management record"
+    :other_document => "other document"
+  }
+}
+
+// Lists the contrary evidence that the verdict gave no weight to.
+fn conflicts(items: [Evidence]) -> List<Text> {
+  var found = List<Text>()
+  if items.all(item => item.shows == :compliance) { return found }
+
+  for source in [Source.management_record, :other_document, :observation] {
+    if source_shows(items, source, :compliance) {
+      found.push("{describe_source(source)} shows compliance")
+    }
+  }
+
+  for worker in workers_saying(items, :violation).intersection(workers_saying(items, :compliance)) {
+    found.push("{one_line(worker)} gave both answers, and counts as reporting")
+  }
+
+  found
+}
+
+fn render_department(department: Str, items: [Evidence]) -> Text {
+  workers = count_workers(items)
+  var section = "  In {one_line(department)}"
+  section += if workers.asked() > 0 { " ({share(workers)} reporting):\n" } else { ":\n" }
+  for item in items {
+    note = if item.note.is_blank() { "" } else { ": {one_line(item.note)}" }
+    section += "    {item.shows.name.pad_end(10)}  {describe_source(item.source)}{note}\n"
+  }
+
+  section
+}
