@@ -2,6 +2,7 @@
 import cli
 import io
 import system
+import ./factory_report { FactoryReport }
 import ./form { Form }
 import ./inspection { Inspection }
 import ./inspector_report
@@ -9,6 +10,7 @@ import ./inspector_report
 // Weighs an inspection's evidence, and prints a report. Give - as FILE for standard input.
 type Command =
   | inspector(file: cli.FileOrDash)  // the full report, which identifies workers
+  | factory(file: cli.FileOrDash)    // the protected report for management
 
 Command is cli.Cli
 
@@ -19,6 +21,7 @@ fn load(file: cli.FileOrDash) -> Inspection {
 fn write_report(command: Command) -> Text {
   match command {
     :inspector(file) => inspector_report.render(load(file))
+    :factory(file) => FactoryReport.of(load(file)).render()
   }
 }
 

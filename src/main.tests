@@ -23,6 +23,49 @@ test "the inspector's report on the example" with scenarios {
   })
 }
 
+test "the factory's report on the example" with scenarios {
+  expected = """
+    FACTORY REPORT
+    Workers are counted only where at least 3 reported a violation and 3 did not.
+    Where there is no count, workers may or may not have been asked.
+
+    Factory: Lotus Garment Co.
+    Inspected: 2027-01-05
+    Issues: 2 established, 1 suspected, 1 unsupported
+    Overall rating: critical
+
+    [overtime] Is overtime voluntary?
+      Finding: established, widespread
+      Rating: high
+      Factory records that show compliance do not overturn this.
+      Workers reporting a violation: 9 of 15
+        Sewing: 5 of 8
+        All other departments: 4 of 7
+
+    [exits] Are emergency exits unlocked?
+      Finding: established, isolated
+      Rating: critical
+
+    [union] Are union members treated equally?
+      Finding: suspected, isolated
+      Rating: follow up
+
+    [age] Are all workers of legal age?
+      Finding: unsupported
+      Rating: no finding
+
+    """
+  with_tool(() => {
+    expect run_command("factory lotus.json") == CommandResult { stdout: expected }
+  })
+}
+
+test "nothing is printed for the factory if a question names an interviewee" with scenarios {
+  with_tool(() => {
+    expect refusal("factory", "Are union members", "Is W04").contains("interviewee 'W04'")
+  })
+}
+
 test "a mistake in the form is refused, with its place" with scenarios {
   with_tool(() => {
     expect refusal("inspector", `["W15"]`, "[]") == "evidence[16]: interviewee 'W15' isn't listed"
@@ -50,4 +93,6 @@ test "a damaged form is reported on or refused, without a panic" (position: u16,
   if new_byte is some(byte) { input[index] = byte } else { input.truncate(index) }
   inspected = Inspection.of(Form.parse(input)) catch _ { return }
   expect inspector_report.render(inspected).contains("Overall rating")
+  protected = FactoryReport.of(inspected) catch _ { return }
+  expect protected.render().contains("Overall rating")
 }

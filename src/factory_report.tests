@@ -1,0 +1,34 @@
+import ./evidence { Evidence }
+import ./form { Form }
+import ./samples { denies, exhibit, form_with, interviews, reports }
+
+fn report_on(entered: Form) -> Text { FactoryReport.of(Inspection.of(entered)).render() }
+
+test "an identifier in any text that the factory would see stops the report" {
+  var entered = form_with(interviews(3, 3) + interviews(3, 3, "Cutting"))
+  entered.departments[2].interviewees.push("W7")  // She gave no evidence, and is protected too.
+  for edit entry in entered.evidence { entry.department = none }
+
+  passage = each("W7", "after w-7 left", "កម្មករW៧")
+  match each(0..4) {
+    0 => entered.factory = passage
+    1 => entered.questions[0].text = passage
+    2 => entered.questions.push(form.Question { id: passage, text: "", severity: :minor })
+    else => entered.departments[0].name = passage
+  }
+
+  expect report_on(entered) fails NamesInterviewee { worker: "W7", .. }
+}
+
+test "a suspicion reads the same whoever or whatever raised it" {
+  observed = report_on(form_with([exhibit(:observation, :violation)]))
+  confided = Evidence { ..reports("W1", "Boiler"), note: "The only woman on the night shift." }
+  expect report_on(form_with([confided])) == observed
+  expect report_on(form_with([reports("W2"), denies("W3")])) == observed
+  expect report_on(form_with([exhibit(:other_document, :violation)])) == observed
+}
+
+test "a huge minimum withholds every count, but not the finding" {
+  report = report_on(Form { ..form_with(interviews(9, 9)), minimum_group: Int.max_value() })
+  expect report.ends_with("  Finding: established, widespread\n  Rating: high\n")
+}
