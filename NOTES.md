@@ -23,3 +23,16 @@
 5. The factory's version never counts a group of workers smaller than the minimum, and no such
    count can be had by subtracting an issue's numbers from each other.
 6. The factory is told the same status, scope and rating as the inspector.
+
+## Other rules
+- A worker who both reports and denies a violation counts as reporting it. The inspector is told.
+- Names match whatever their case, punctuation, extra spaces or digits: `W-01`, `w01` and `W០១` are
+  one worker, though `W1` is another. A name needs a letter or a digit.
+- An unknown field, a name that's listed twice, or evidence with an unlisted name is refused.
+- A worker belongs to one department, and an interview counts toward that department.
+- A document that covers several departments has to be entered once for each.
+- A question with no evidence is unsupported. Only the inspector is told that none was entered.
+- A suspected issue has a scope too. Its rating ranks below that of any established violation.
+- A department is small, on a question, if fewer than twice the minimum answered it there.
+- Reports list questions as they were entered, and departments by name. Their own wording is English.
+- A line break in entered text is printed as a space, and other control characters as `�`.
