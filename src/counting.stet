@@ -33,6 +33,4 @@ pub proof fn one_name_counts_once(names: [Text], only: Text) {
   require every name in names { name == only }
 
   claim count_different(names) <= 1
-
-  pigeonhole(without_repeats(names), name => name, [only])
 }

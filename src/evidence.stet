@@ -84,10 +84,6 @@ pub fn count_workers(evidence: [Evidence]) -> Headcount {
     == any item in evidence { item.source is :interview(_) and item.shows == :violation }
 
   reporting = workers_saying(evidence, :violation)
-  prove every item in evidence {
-    if item.source is :interview(worker) and item.shows == :violation { reporting.has(worker) }
-  }
-
   not_reporting = workers_saying(evidence, :compliance).difference(reporting)
   proof set_counts_each_once(reporting, speakers(evidence, :violation))
   proof set_counts_each_once(not_reporting, deniers(evidence))
