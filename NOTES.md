@@ -26,8 +26,13 @@
 
 ## Other rules
 - A worker who both reports and denies a violation counts as reporting it. The inspector is told.
-- Names match whatever their case, punctuation, extra spaces or digits: `W-01`, `w01` and `W០១` are
-  one worker, though `W1` is another. A name needs a letter or a digit.
+- Names match whatever their case, extra spaces or digits, and punctuation counts as a space: `W-01`,
+  `w01` and `W០១` are one worker, though `W1` is another. A name needs a letter or a digit.
+- In the form, a space between Latin letters or between digits tells two names apart, so `Sok Ha`
+  and `So Kha` may both be listed, as two workers.
+- The search for identifiers ignores all spacing and punctuation, and errs toward refusing: `Isa`
+  clashes with "Is a nurse on duty?", and `11` with question `1.1`. It doesn't look inside a longer
+  number or Latin word, so `Dara` isn't found in "Darany".
 - An unknown field, a name that's listed twice, or evidence with an unlisted name is refused.
 - A worker belongs to one department, and an interview counts toward that department.
 - A document that covers several departments has to be entered once for each.

@@ -59,10 +59,10 @@ fn FactoryReport.passages(self) -> Set<Text> {
 
 // Blanking the identifier wouldn't do, since the words around it would still describe the worker.
 fn refuse_mentions(passages: Set<Text>, interviewees: [Text]) {
-  keys = interviewees.map(worker => names.key(worker))
+  wanted = interviewees.map(worker => names.letters_of(worker))
   for passage in passages {
-    words = names.key(passage)
-    if keys.find_where(key => names.mentions(words, key)) is some(at) {
+    text = names.Searchable.of(passage)
+    if wanted.find_where(name => text.mentions(name)) is some(at) {
       fail NamesInterviewee { worker: interviewees[at], passage }
     }
   }

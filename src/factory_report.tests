@@ -20,6 +20,14 @@ test "an identifier in any text that the factory would see stops the report" {
   expect report_on(entered) fails NamesInterviewee { worker: "W7", .. }
 }
 
+test "an identifier that's spaced another way stops the report too" {
+  spellings = ["Sok Dara", "SokDara", "Sok\u{200b}Dara"]
+  worker = each(spellings)
+  var entered = form_with([reports(worker)])
+  entered.questions[0].text = "Was {each(spellings)} paid?"
+  expect report_on(entered) fails NamesInterviewee { worker, .. }
+}
+
 test "a suspicion reads the same whoever or whatever raised it" {
   observed = report_on(form_with([exhibit(:observation, :violation)]))
   confided = Evidence { ..reports("W1", "Boiler"), note: "The only woman on the night shift." }

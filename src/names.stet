@@ -39,5 +39,37 @@ pub fn key(name: Str) -> NameKey {
 // True if the name has no letter and no digit.
 pub fn is_blank(name: NameKey) -> Bool { name == " " }
 
-// True if the name is in the text, other than as part of a longer number or Latin word.
-pub fn mentions(text: NameKey, name: NameKey) -> Bool { Text(text).contains(Text(name)) }
+// A name's letters and digits, run together. "Sok Dara" and "SokDara" both have "sokdara".
+pub type Letters = distinct Text
+
+pub fn letters_of(name: Str) -> Letters { Letters(Text(key(name)).replace(" ", "")) }
+
+// A text that's ready to be searched. `edges` has each place in `letters` where a word begins or
+// ends.
+pub type Searchable { letters: Text, edges: Set<Int> }
+
+pub fn Searchable.of(text: Str) -> Searchable {
+  // An invisible character may be all that parts a name from the word beside it.
+  var spaced = ""
+  for c in text.chars {
+    spaced.push_char(if unicode.is_default_ignorable(c) { ' ' } else { c })
+  }
+
+  var letters = "", edges = Set.of([0])
+  for word in Text(key(spaced)).words() {
+    letters.add(word)
+    edges.add(letters.size)
+  }
+
+  Searchable { letters, edges }
+}
+
+// True if some of the text's words in a row spell the name, however either of them is spaced. Part
+// of a longer number or Latin word doesn't count.
+pub fn Searchable.mentions(self, name: Letters) -> Bool {
+  wanted = Text(name)
+
+  // The first test only saves time, since most names are nowhere in the text.
+  @letters.contains(wanted)
+    and @edges.any(at => @edges.has(at + wanted.size) and @letters.bytes[at..].starts_with(wanted))
+}

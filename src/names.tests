@@ -12,11 +12,73 @@ test "different names have different keys" {
 
 expect is_blank(key("")) and is_blank(key(" -\u{200b}")) and not is_blank(key("ក"))
 
+fn finds(text: Str, name: Str) -> Bool { Searchable.of(text).mentions(letters_of(name)) }
+
 test "a name is found in a text, even in one without spaces" {
-  expect mentions(key(each("W1", "Was w-1's pay cut?", "កម្មករW១ថា")), key("W1"))
-  expect mentions(key("តើដារ៉ាត្រូវបានបញ្ឈប់ទេ"), key("ដារ៉ា"))
+  expect finds(each("W1", "Was w-1's pay cut?", "កម្មករW១ថា"), "W1")
+  expect finds("តើដារ៉ាត្រូវបានបញ្ឈប់ទេ", "ដារ៉ា")
+}
+
+test "a name is found however it's spaced, in the list or in the text" {
+  spellings = ["Sok Dara", "SokDara", "Sok\u{200b}Dara", "Sok-Dara", "S o k\nD a r a"]
+  expect finds("Was {each(spellings)} paid?", each(spellings))
+
+  numbers = ["012345", "012 345", "01-23-45", "០១២\u{200b}៣៤៥"]
+  expect finds("Was {each(numbers)} paid?", each(numbers))
+}
+
+test "an invisible character parts a name from the next word" {
+  gap = each("\u{200b}", "\u{200c}", "\u{200e}", "\u{2060}", "\u{ad}", "\u{feff}")
+  expect finds("Was{gap}Dara{gap}paid?", "Dara")
+  expect finds("Was{gap}W1{gap}2 days late?", "W1")
 }
 
 test "part of a longer word or number isn't a mention" {
-  expect not mentions(key(each("W12", "Law 1", "")), key("W1"))
+  expect not finds(each("W12", "Law 1", ""), "W1")
+  expect not finds(each("Sok Darany", "Visok Dara", "Sok and Dara"), "Sok Dara")
+}
+
+test "a near miss doesn't hide a later mention, even one that overlaps it" {
+  expect finds("W12 and W1", "W1")
+  expect finds("Ana Na Na", "Nana")
+}
+
+// There are few words, so that a text and a name often overlap.
+table Word | spelling: Str {
+  a        | "a"
+  n        | "n"
+  an       | "an"
+  nana     | "nana"
+}
+
+table Gap | spelling: Str {
+  space   | " "
+  hyphen  | "-"
+  line    | "\r\n"
+  unseen  | "\u{200b}"
+}
+
+type Phrase = List<(Word, Gap)> where 1 <= it.size <= 6
+
+fn typed(phrase: Phrase) -> Text {
+  phrase.map(((word, gap)) => word.spelling + gap.spelling).join("")
+}
+
+fn run_together(words: [(Word, Gap)]) -> Text { words.map(((word, _)) => word.spelling).join("") }
+
+test "the search agrees with trying every run of words" (text: Phrase, name: Phrase) {
+  var is_there = false
+  for start in 0..text.size {
+    for end in start + 1..=text.size {
+      run = run_together(text[start..end])
+      expect finds(typed(text), run)
+      if run == run_together(name) { is_there = true }
+    }
+  }
+
+  expect finds(typed(text), typed(name)) == is_there
+}
+
+test "any name is found between any two texts" (before: Text, name: Text, after: Text) {
+  if not is_blank(key(name)) { expect finds("{before} {name} {after}", name) }
 }
