@@ -1,12 +1,12 @@
 // The protected report for management. Its types have no place for evidence, notes or identifiers.
 import time
 import ./disclosure { Breakdown }
-import ./evidence { source_shows }
+import ./evidence { Headcount, source_shows }
 import ./form { GroupSize }
 import ./inspection { Inspection, Issue }
 import ./names
 import ./verdict { Verdict }
-import ./wording { heading, one_line, share, summary }
+import ./wording { Piece, heading, printed, share, summary }
 
 pub data Finding {
   id: Text,
@@ -44,27 +44,61 @@ fn Finding.of(issue: Issue, minimum: GroupSize) -> Finding {
   }
 }
 
-// Returns all the text in the report that an inspector typed.
-fn FactoryReport.passages(self) -> Set<Text> {
-  var passages = Set.of([@factory])
-  for finding in @findings {
-    passages.extend([finding.id, finding.question])
-    if finding.workers is some(shown) {
-      passages.extend(shown.groups.filter_map(group => group.department))
-    }
+spec fn is_named_in(passage: Text, worker: Text) -> Bool {
+  names.Searchable.of(passage).mentions(names.letters_of(worker))
+}
+
+spec fn names_anyone(pieces: [Piece], interviewees: [Text]) -> Bool {
+  any piece in pieces {
+    piece is :entered(passage) and any worker in interviewees { is_named_in(passage, worker) }
+  }
+}
+
+fn passages(pieces: [Piece]) -> Set<Text> {
+  claim every passage: Text { result.has(passage) == pieces.has(:entered(passage)) }
+
+  var found = Set<Text>()
+  for piece in pieces {
+    if piece is :entered(passage) { found.add(passage) }
   }
 
-  passages
+  found
 }
 
 // Blanking the identifier wouldn't do, since the words around it would still describe the worker.
-fn refuse_mentions(passages: Set<Text>, interviewees: [Text]) {
+fn refuse_mentions(pieces: [Piece], interviewees: [Text]) {
+  claim fails == names_anyone(pieces, interviewees)
+
   wanted = interviewees.map(worker => names.letters_of(worker))
-  for passage in passages {
+  entered = passages(pieces)
+  for passage in entered {
+    invariant every done in entered {
+      _rest.has(done) or every worker in interviewees { not is_named_in(done, worker) }
+    }
+
     text = names.Searchable.of(passage)
     if wanted.find_where(name => text.mentions(name)) is some(at) {
       fail NamesInterviewee { worker: interviewees[at], passage }
     }
+
+    prove every worker in interviewees { not is_named_in(passage, worker) }
+  }
+
+  prove every done in entered {
+    every worker in interviewees { not is_named_in(done, worker) }
+  }
+
+  prove every piece in pieces {
+    if piece is :entered(passage) { entered.has(passage) }
+  }
+}
+
+fn draft(inspected: Inspection) -> FactoryReport {
+  FactoryReport {
+    factory: inspected.factory,
+    date: inspected.date,
+    minimum_group: inspected.minimum_group,
+    findings: inspected.issues.map(issue => Finding.of(issue, inspected.minimum_group)),
   }
 }
 
@@ -82,42 +116,58 @@ pub fn FactoryReport.of(inspected: Inspection) -> FactoryReport fails NamesInter
     }
   }
 
-  report = FactoryReport {
-    factory: inspected.factory,
-    date: inspected.date,
-    minimum_group: inspected.minimum_group,
-    findings: inspected.issues.map(issue => Finding.of(issue, inspected.minimum_group)),
+  // All that `render` prints has been searched, and only a mention stops a report.
+  claim if succeeds { not names_anyone(result.pieces(), inspected.interviewees) }
+  claim if fails {
+    names_anyone(draft(inspected).pieces(), inspected.interviewees)
   }
 
-  refuse_mentions(report.passages(), inspected.interviewees)
+  report = draft(inspected)
+  refuse_mentions(report.pieces(), inspected.interviewees)
   report
 }
 
 pub fn FactoryReport.render(self) -> Text {
-  var report = """
-    FACTORY REPORT
-    Workers are counted only where at least {@minimum_group} reported a violation and {@minimum_group} did not.
-    Where there is no count, workers may or may not have been asked.
+  // Text that's added here, and not to `pieces`, would go unsearched.
+  claim result == printed(@pieces())
 
-
-    """
-  report += summary(@factory, @date, @findings.map(finding => finding.verdict))
-  for finding in @findings { report += finding.render() }
-  report
+  printed(@pieces())
 }
 
-fn Finding.render(self) -> Text {
-  var section = heading(@id, @question, @verdict)
+fn FactoryReport.pieces(self) -> List<Piece> {
+  var pieces: List<Piece> = [
+    :own("FACTORY REPORT\nWorkers are counted only where at least "),
+    :number(@minimum_group),
+    :own(" reported a violation and "),
+    :number(@minimum_group),
+    :own(" did not.\nWhere there is no count, workers may or may not have been asked.\n\n"),
+  ]
+  pieces += summary(@factory, @date, @findings.map(finding => finding.verdict))
+  for finding in @findings { pieces += finding.pieces() }
+  pieces
+}
+
+fn Finding.pieces(self) -> List<Piece> {
+  var pieces = heading(@id, @question, @verdict)
   if @records_disagree {
-    section += "  Factory records that show compliance do not overturn this.\n"
+    pieces.push(:own("  Factory records that show compliance do not overturn this.\n"))
   }
 
-  shown = @workers else return section
-  section += "  Workers reporting a violation: {share(shown.total)}\n"
+  shown = @workers else return pieces
+  pieces += count_line("  ", :own("Workers reporting a violation"), shown.total)
   for group in shown.groups {
-    name = group.department else "All other departments"
-    section += "    {one_line(name)}: {share(group.workers)}\n"
+    label: Piece = if group.department is some(name) {
+      :entered(name)
+    } else {
+      :own("All other departments")
+    }
+
+    pieces += count_line("    ", label, group.workers)
   }
 
-  section
+  pieces
+}
+
+fn count_line(indent: Literal, label: Piece, workers: Headcount) -> List<Piece> {
+  [Piece.own(indent), label, :own(": ")] + share(workers) + [Piece.own("\n")]
 }

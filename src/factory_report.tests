@@ -28,6 +28,13 @@ test "an identifier that's spaced another way stops the report too" {
   expect report_on(entered) fails NamesInterviewee { worker, .. }
 }
 
+test "the report's own words and numbers, and text that it leaves out, aren't mentions" {
+  var entered = form_with(interviews(3, 3) + interviews(3, 3, "Cutting"))
+  expected = report_on(entered)
+  entered.departments[2].interviewees.push(each("3", "12", "2027", "A", "High", "Boiler"))
+  expect report_on(entered) == expected
+}
+
 test "a suspicion reads the same whoever or whatever raised it" {
   observed = report_on(form_with([exhibit(:observation, :violation)]))
   confided = Evidence { ..reports("W1", "Boiler"), note: "The only woman on the night shift." }

@@ -4,22 +4,19 @@ import ./evidence {
 }
 import ./inspection { Inspection, Issue }
 import ./verdict { EstablishedWhen, WidespreadWhen }
-import ./wording { heading, one_line, share, summary }
+import ./wording { heading, one_line, printed, share, summary }
 
 pub fn render(inspected: Inspection) -> Text {
+  verdicts = inspected.issues.map(issue => issue.verdict())
   var report =
     "INSPECTOR'S REPORT\nConfidential: this identifies workers. Never give it to the factory.\n\n"
-  report += summary(
-    inspected.factory,
-    inspected.date,
-    inspected.issues.map(issue => issue.verdict()),
-  )
+  report += printed(summary(inspected.factory, inspected.date, verdicts))
   for issue in inspected.issues { report += render_issue(issue) }
   report
 }
 
 fn render_issue(issue: Issue) -> Text {
-  var section = heading(issue.id, issue.question, issue.verdict())
+  var section = printed(heading(issue.id, issue.question, issue.verdict()))
   if issue.evidence.is_empty() { return section + "  No evidence was entered.\n" }
 
   tally = Tally.of(issue.evidence)
@@ -27,7 +24,7 @@ fn render_issue(issue: Issue) -> Text {
       Severity: {issue.severity.name.replace("_", " ")}
       To be established: {describe_established(issue.standard.established)}
       To be widespread: {describe_widespread(issue.standard.widespread)}
-      Workers reporting a violation: {share(tally.workers)}
+      Workers reporting a violation: {printed(share(tally.workers))}
       Kinds of source showing it: {tally.source_kinds()}
       Departments showing it: {tally.departments}
 
@@ -87,7 +84,7 @@ fn conflicts(items: [Evidence]) -> List<Text> {
 fn render_department(department: Str, items: [Evidence]) -> Text {
   workers = count_workers(items)
   var section = "  In {one_line(department)}"
-  section += if workers.asked() > 0 { " ({share(workers)} reporting):\n" } else { ":\n" }
+  section += if workers.asked() > 0 { " ({printed(share(workers))} reporting):\n" } else { ":\n" }
   for item in items {
     note = if item.note.is_blank() { "" } else { ": {one_line(item.note)}" }
     section += "    {item.shows.name.pad_end(10)}  {describe_source(item.source)}{note}\n"

@@ -30,7 +30,7 @@ pub type Status = unsupported | suspected | established
 pub type Scope = isolated | widespread
 
 // These are in order, from best to worst.
-pub table Rating | label: Str {
+pub table Rating | label: Literal {
   no_finding     | "no finding"
   follow_up      | "follow up"
   low            | "low"
