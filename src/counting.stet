@@ -29,6 +29,14 @@ pub proof fn same_names_same_count(a: [Text], b: [Text]) {
   pigeonhole(without_repeats(b), name => name, without_repeats(a))
 }
 
+pub proof fn more_names_count_more(part: [Text], whole: [Text]) {
+  require every name in part { whole.has(name) }
+
+  claim count_different(part) <= count_different(whole)
+
+  pigeonhole(without_repeats(part), name => name, without_repeats(whole))
+}
+
 pub proof fn one_name_counts_once(names: [Text], only: Text) {
   require every name in names { name == only }
 

@@ -1,5 +1,5 @@
 // Proofs that compare the verdicts on two lists of evidence.
-import ./counting { one_name_counts_once, same_names_same_count }
+import ./counting { more_names_count_more, one_name_counts_once, same_names_same_count }
 import ./evidence { Evidence, Tally, deniers, places, speakers }
 import ./verdict { Severity, Standard, weigh }
 
@@ -54,4 +54,45 @@ pub proof fn one_voice_is_not_agreement(
   claim weigh(items, standard, severity).status != :established
 
   one_name_counts_once(speakers(items, :violation), worker)
+}
+
+// Nor can one worker make it widespread, when the standard asks for more than one of each.
+pub proof fn one_voice_is_not_widespread(
+  items: [Evidence],
+  worker: Text,
+  department: Text,
+  standard: Standard,
+  severity: Severity,
+) {
+  require standard.widespread.workers > 1, standard.widespread.departments > 1
+  require every item in items {
+    item.shows == :compliance
+      or (item.source == :interview(worker) and item.department == department)
+  }
+
+  claim weigh(items, standard, severity).scope != :widespread
+
+  one_name_counts_once(speakers(items, :violation), worker)
+  one_name_counts_once(places(items), department)
+}
+
+// Coming forward never helps the factory: more evidence of a violation can't lower a status, narrow
+// a scope or soften a rating.
+pub proof fn more_signs_never_soften(
+  before: [Evidence],
+  after: [Evidence],
+  standard: Standard,
+  severity: Severity,
+) {
+  require every item in before { after.has(item) }
+  require every item in after { before.has(item) or item.shows == :violation }
+
+  spec was = weigh(before, standard, severity)
+  spec now = weigh(after, standard, severity)
+  claim Int(now.status) >= Int(was.status) and Int(now.rating) >= Int(was.rating)
+  claim if was.scope == :widespread { now.scope == :widespread }
+
+  more_names_count_more(speakers(before, :violation), speakers(after, :violation))
+  more_names_count_more(deniers(after), deniers(before))
+  more_names_count_more(places(before), places(after))
 }

@@ -1,6 +1,7 @@
 // Weighs an issue's evidence against the inspector's standard.
 import json { Json }
-import ./evidence { Evidence, Headcount, Tally }
+import ./counting { count_different }
+import ./evidence { Evidence, Headcount, Source, Tally, deniers, places, speakers }
 
 pub type Positive = Int where it >= 1
 pub type Percent = Int where 0 <= it <= 100
@@ -83,8 +84,39 @@ fn judge(tally: Tally, standard: Standard, severity: Severity) -> Verdict {
   }
 }
 
+// These state README.md's rules on the evidence itself. They must call none of the code above, or
+// a slip there would change the claims too.
+spec fn enough_workers(items: [Evidence], workers: Int, percent: Int) -> Bool {
+  reporting = count_different(speakers(items, :violation))
+  asked = reporting + count_different(deniers(items))
+  reporting >= workers and reporting * 100 >= asked * percent
+}
+
+spec fn shown_by(items: [Evidence], source: Source) -> Bool {
+  any item in items { item.source == source and item.shows == :violation }
+}
+
+spec fn kinds_showing(items: [Evidence]) -> Int {
+  interviews = any item in items { item.source is :interview(_) and item.shows == :violation }
+  documents = shown_by(items, :management_record) or shown_by(items, :other_document)
+  Int(interviews) + Int(shown_by(items, :observation)) + Int(documents)
+}
+
+spec fn is_established(items: [Evidence], rule: EstablishedWhen) -> Bool {
+  enough_workers(items, rule.workers, rule.percent)
+    or kinds_showing(items) >= rule.source_kinds
+    or (rule.observation_suffices and shown_by(items, :observation))
+    or (rule.admission_suffices and shown_by(items, :management_record))
+}
+
+spec fn is_widespread(items: [Evidence], rule: WidespreadWhen) -> Bool {
+  enough_workers(items, rule.workers, rule.percent)
+    or count_different(places(items)) >= rule.departments
+}
+
 pub fn weigh(items: [Evidence], standard: Standard, severity: Severity) -> Verdict {
-  claim (result.status == :established) == standard.established.is_met(Tally.of(items))
+  claim (result.status == :established) == is_established(items, standard.established)
+  claim (result.scope == :widespread) == is_widespread(items, standard.widespread)
 
   // No sign of a violation is dismissed, and no factory is accused without one.
   claim (result.status == :unsupported) == items.all(item => item.shows == :compliance)
@@ -94,6 +126,14 @@ pub fn weigh(items: [Evidence], standard: Standard, severity: Severity) -> Verdi
   // Being isolated never softens the rating of something like child labor.
   claim (result.rating == :critical)
     == (result.status == :established and severity == :zero_tolerance)
+
+  // Otherwise an established issue starts at low, and rises a step each for being serious and for
+  // being widespread.
+  claim (result.rating == :follow_up) == (result.status == :suspected)
+  claim if result.status == :established and severity != :zero_tolerance {
+    Int(result.rating)
+      == Int(Rating.low) + Int(severity == :serious) + Int(result.scope == :widespread)
+  }
 
   judge(Tally.of(items), standard, severity)
 }
