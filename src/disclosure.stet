@@ -2,7 +2,10 @@
 //
 // Assume that management knows who was interviewed. Then "1 of 20" starts a hunt, "20 of 20" gives
 // away each answer, and a total less the departments shown gives away the one that was left out.
-import ./evidence { Evidence, Headcount, by_department, count_workers }
+import ./counting { same_names_same_count }
+import ./evidence {
+  Evidence, Headcount, by_department, count_workers, deniers, is_count_of, speakers,
+}
 import ./form { GroupSize }
 
 // A group with no department pools all the departments that aren't named.
@@ -39,19 +42,87 @@ fn combined(groups: [Group]) -> Headcount {
   }
 }
 
+spec fn evidence_in(items: [Evidence], department: Text) -> [Evidence] {
+  items.filter(item => item.department == department)
+}
+
+spec fn is_named(groups: [Group], department: Text) -> Bool {
+  any group in groups { group.department == department }
+}
+
+spec fn evidence_outside(items: [Evidence], groups: [Group]) -> [Evidence] {
+  items.filter(item => not is_named(groups, item.department))
+}
+
+// True if each number is a count of the workers that its label says it is.
+pub spec fn Breakdown.is_true_to(self, items: [Evidence]) -> Bool {
+  is_count_of(@total, items)
+    and @groups.all_distinct(group => group.department)
+    and every group in @groups {
+      match group.department {
+        some(name) => is_count_of(group.workers, evidence_in(items, name))
+        none => is_count_of(group.workers, evidence_outside(items, @groups))
+      }
+    }
+}
+
+spec fn are_departments(groups: [Group], items: [Evidence]) -> Bool {
+  groups.all_distinct(group => group.department) and every group in groups {
+    group.department is some(name) and is_count_of(group.workers, evidence_in(items, name))
+  }
+}
+
+proof fn same_items_same_count(count: Headcount, a: [Evidence], b: [Evidence]) {
+  require is_count_of(count, a)
+  require (every item in a { b.has(item) }), every item in b { a.has(item) }
+
+  claim is_count_of(count, b)
+
+  same_names_same_count(speakers(a, :violation), speakers(b, :violation))
+  same_names_same_count(deniers(a), deniers(b))
+}
+
+fn count_by_department(items: [Evidence]) -> List<Group> {
+  claim are_departments(result, items)
+
+  by_department(items).map((name, there) => {
+    workers = count_workers(there)
+    proof same_items_same_count(workers, there, evidence_in(items, name))
+    Group { department: name, workers }
+  })
+}
+
 // This must go only by how many were asked. If it went by their answers, the choice of which
 // departments to pool would give those answers away.
-fn pool_small_groups(groups: [Group], minimum: GroupSize) -> List<Group> {
-  var named = groups.filter(group => is_large_enough(group.workers, minimum))
-  var pooled = groups.filter(group => not is_large_enough(group.workers, minimum))
-  if combined(pooled).asked() == 0 { return named }
-
-  if not is_large_enough(combined(pooled), minimum)
-      and named.find_min_by(group => group.workers.asked()) is some(smallest) {
-    pooled.push(named.remove(smallest))
+fn departments_to_name(departments: [Group], minimum: GroupSize) -> List<Group> {
+  claim every group in result { departments.has(group) }
+  claim if departments.all_distinct(group => group.department) {
+    result.all_distinct(group => group.department)
   }
 
-  named + [Group { department: none, workers: combined(pooled) }]
+  var named = departments.filter(group => is_large_enough(group.workers, minimum))
+  pool = combined(departments.filter(group => not is_large_enough(group.workers, minimum)))
+  if pool.asked() > 0
+      and not is_large_enough(pool, minimum)
+      and named.find_min_by(group => group.workers.asked()) is some(smallest) {
+    _ = named.remove(smallest)
+  }
+
+  named
+}
+
+fn count_outside(items: [Evidence], named: [Group]) -> Headcount {
+  claim is_count_of(result, evidence_outside(items, named))
+
+  names = Set.of(named.map(group => group.department))
+  prove every item in items {
+    names.has(some(item.department)) == is_named(named, item.department)
+  }
+
+  outside = items.filter(item => not names.has(some(item.department)))
+  prove outside == evidence_outside(items, named)
+  proof same_items_same_count(count_workers(outside), outside, evidence_outside(items, named))
+  count_workers(outside)
 }
 
 // Returns none if even the total has to be withheld. The groups are shown all together or not at
@@ -59,16 +130,16 @@ fn pool_small_groups(groups: [Group], minimum: GroupSize) -> List<Group> {
 pub fn Breakdown.of(items: [Evidence], minimum: GroupSize) -> Breakdown? {
   claim (result is none)
     == (count_workers(items).reporting < minimum or count_workers(items).not_reporting < minimum)
-  claim if result is some(shown) {
-    shown.minimum == minimum and shown.total == count_workers(items)
-  }
+  claim if result is some(shown) { shown.minimum == minimum and shown.is_true_to(items) }
 
   total = count_workers(items)
   if not may_show(total, minimum) { return none }
 
-  departments = by_department(items)
-    .map((name, there) => Group { department: name, workers: count_workers(there) })
-  groups = pool_small_groups(departments, minimum)
+  named = departments_to_name(count_by_department(items), minimum)
+  pool = Group { department: none, workers: count_outside(items, named) }
+  spec outside = evidence_outside(items, named)
+  groups = if pool.workers.asked() > 0 { named + [pool] } else { named }
+  prove evidence_outside(items, groups) == outside
 
   // The groups add up unless a caller's evidence puts one worker in two departments.
   is_safe = groups.all(group => may_show(group.workers, minimum)) and combined(groups) == total

@@ -37,6 +37,11 @@ test "one lopsided department withholds them all" {
   expect rows(interviews(4, 3) + interviews(6, 0, "Cutting")) == ["all 10/13"]
 }
 
+test "rows that would count a worker twice are withheld" {
+  items = interviews(4, 3) + interviews(3, 3, "Cutting") + [reports("Sewing R0", "Cutting")]
+  expect rows(items) == ["all 7/13"]
+}
+
 // Tries every way that nine workers could answer. Bit n of `answers` is set if worker n reports.
 test "even knowing who was asked, the counts give away nobody's answer" {
   departments = each("AAAABBBBC", "AAAAABBBB", "AAAABBCCD", "ABCDEFGHI", "AAAAAAAAA")

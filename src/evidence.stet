@@ -63,6 +63,12 @@ pub spec fn places(evidence: [Evidence]) -> [Text] {
   evidence.filter(item => item.shows == :violation).map(item => item.department)
 }
 
+// True if `count` has each worker who answered in this evidence once, on the right side.
+pub spec fn is_count_of(count: Headcount, evidence: [Evidence]) -> Bool {
+  count.reporting == count_different(speakers(evidence, :violation))
+    and count.not_reporting == count_different(deniers(evidence))
+}
+
 // Returns the workers who took this stance at least once.
 pub fn workers_saying(evidence: [Evidence], stance: Stance) -> Set<Text> {
   claim every worker: Text { result.has(worker) == has_said(evidence, worker, stance) }
@@ -78,8 +84,7 @@ pub fn workers_saying(evidence: [Evidence], stance: Stance) -> Set<Text> {
 // A worker who both reports and denies a violation counts as reporting it, in whichever order,
 // since a denial may have been coached.
 pub fn count_workers(evidence: [Evidence]) -> Headcount {
-  claim result.reporting == count_different(speakers(evidence, :violation))
-  claim result.not_reporting == count_different(deniers(evidence))
+  claim is_count_of(result, evidence)
   claim (result.reporting > 0)
     == any item in evidence { item.source is :interview(_) and item.shows == :violation }
 
@@ -123,5 +128,12 @@ pub fn Tally.source_kinds(self) -> Int {
 
 // Departments come in order of name, since the order of entry could show who spoke first.
 pub fn by_department(evidence: [Evidence]) -> Map<Text, List<Evidence>> {
+  claim every item in evidence { result.has(item.department) }
+  claim every name, there in result {
+    every item: Evidence {
+      there.has(item) == (evidence.has(item) and item.department == name)
+    }
+  }
+
   evidence.sorted_by(item => item.department[..]).group_by(item => item.department)
 }

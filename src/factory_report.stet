@@ -106,13 +106,17 @@ pub fn FactoryReport.of(inspected: Inspection) -> FactoryReport fails NamesInter
   // Every issue is there with the inspector's verdict, and is protected by the supplied minimum.
   claim if succeeds {
     result.findings.size == inspected.issues.size and every at, finding in result.findings {
-      finding.id == inspected.issues[at].id and finding.verdict == inspected.issues[at].verdict()
+      finding.id == inspected.issues[at].id
+        and finding.question == inspected.issues[at].question
+        and finding.verdict == inspected.issues[at].verdict()
     }
   }
 
   claim if succeeds {
-    every finding in result.findings {
-      if finding.workers is some(shown) { shown.minimum == inspected.minimum_group }
+    every at, finding in result.findings {
+      if finding.workers is some(shown) {
+        shown.minimum == inspected.minimum_group and shown.is_true_to(inspected.issues[at].evidence)
+      }
     }
   }
 
