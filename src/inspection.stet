@@ -1,8 +1,11 @@
 // A checked inspection, with its evidence sorted into issues.
 import time
 import ./evidence { Evidence }
-import ./form { Entry, Form, GroupSize }
+import ./form { Department, Entry, Form, GroupSize }
 import ./names { NameKey }
+import ./reading {
+  are_issues_of, are_readings_of, entries_on, is_about, is_reading_of, is_unambiguous, same_name,
+}
 import ./verdict { Severity, Standard, Verdict, weigh }
 
 pub data Issue {
@@ -65,12 +68,58 @@ fn Directory.find(self, name: Str, entry: Int) -> edit T fails Problem {
 data Worker { id: Text, department: Text }
 data Roster { departments: Directory<Text>, workers: Directory<Worker> }
 
+spec fn has_only_names_of(found: Map<NameKey, Text>, listed: [Department]) -> Bool {
+  every key, name in found {
+    key == names.key(name) and any department in listed { department.name == name }
+  }
+}
+
+spec fn has_only_workers_of(found: Map<NameKey, Worker>, listed: [Department]) -> Bool {
+  every key, worker in found {
+    key == names.key(worker.id) and any department in listed {
+      department.name == worker.department and department.interviewees.has(worker.id)
+    }
+  }
+}
+
+spec fn has_workers(found: Map<NameKey, Worker>, ids: [Text], department: Text) -> Bool {
+  every id in ids { found.get(names.key(id)) == Worker { id, department } }
+}
+
+spec fn Roster.lists(self, listed: [Department]) -> Bool {
+  has_only_names_of(@departments.items, listed)
+    and has_only_workers_of(@workers.items, listed)
+    and every department in listed {
+      @departments.items.get(names.key(department.name)) == department.name
+        and has_workers(@workers.items, department.interviewees, department.name)
+    }
+}
+
 fn Roster.of(entered: Form) -> Roster {
+  claim if succeeds { result.lists(entered.departments) }
+
   var departments = Directory<Text> { kind: :department }
   var workers = Directory<Worker> { kind: :interviewee }
-  for department in entered.departments {
+  for at, department in entered.departments {
+    invariant has_only_names_of(departments.items, entered.departments)
+    invariant has_only_workers_of(workers.items, entered.departments)
+    invariant every done in entered.departments[..at] {
+      departments.items.get(names.key(done.name)) == done.name
+    }
+
+    invariant every done in entered.departments[..at] {
+      has_workers(workers.items, done.interviewees, done.name)
+    }
+
     departments.add(department.name, department.name)
-    for id in department.interviewees {
+    for n, id in department.interviewees {
+      invariant has_only_workers_of(workers.items, entered.departments)
+      invariant every done in entered.departments[..at] {
+        has_workers(workers.items, done.interviewees, done.name)
+      }
+
+      invariant has_workers(workers.items, department.interviewees[..n], department.name)
+
       workers.add(id, Worker { id, department: department.name })
     }
   }
@@ -79,6 +128,10 @@ fn Roster.of(entered: Form) -> Roster {
 }
 
 fn Roster.resolve(self, entry: Entry, at: Int) -> Evidence {
+  claim every listed: List<Department> {
+    if succeeds and @lists(listed) { is_reading_of(result, entry, listed) }
+  }
+
   Entry { source, shows, note, .. } = entry
   :interview(id) = source else {
     name = entry.department else fail Problem.no_department(at)
@@ -94,9 +147,30 @@ fn Roster.resolve(self, entry: Entry, at: Int) -> Evidence {
 }
 
 pub fn Inspection.of(entered: Form) -> Inspection fails Problem {
+  claim if succeeds { are_issues_of(result.issues, entered) }
+  claim if succeeds { is_unambiguous(entered.departments) }
+  claim if succeeds {
+    every department in entered.departments {
+      every id in department.interviewees { result.interviewees.has(id) }
+    }
+  }
+
+  claim if succeeds {
+    result.factory == entered.factory
+      and result.date == entered.date
+      and result.minimum_group == entered.minimum_group
+  }
+
   roster = Roster.of(entered)
   var issues = Directory<Issue> { kind: :question }
-  for question in entered.questions {
+  for at, question in entered.questions {
+    invariant issues.items.size == at
+    invariant every n, filed in issues.items.entry_list() {
+      filed.key == names.key(filed.value.id)
+        and is_about(filed.value, entered.questions[n], entered)
+        and filed.value.evidence.is_empty()
+    }
+
     issues.add(question.id, Issue {
       id: question.id,
       question: question.text,
@@ -107,6 +181,20 @@ pub fn Inspection.of(entered: Form) -> Inspection fails Problem {
   }
 
   for at, entry in entered.evidence {
+    invariant issues.items.size == entered.questions.size
+    invariant every n, filed in issues.items.entry_list() {
+      filed.key == names.key(filed.value.id)
+        and is_about(filed.value, entered.questions[n], entered)
+    }
+
+    invariant every _, issue in issues.items {
+      are_readings_of(
+        issue.evidence,
+        entries_on(entered.evidence[..at], issue.id),
+        entered.departments,
+      )
+    }
+
     issues.find(entry.question, at).evidence.push(roster.resolve(entry, at))
   }
 

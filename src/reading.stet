@@ -1,0 +1,74 @@
+// What it means to read a form faithfully. Only claims and proofs use this, and it shares nothing
+// with the code that reads one, apart from how names are matched.
+import ./evidence { Evidence }
+import ./form { Department, Entry, Form, Question }
+import ./inspection { Issue }
+import ./names
+
+pub spec fn same_name(a: Text, b: Text) -> Bool { names.key(a) == names.key(b) }
+
+// True if the entry belongs to this department, by its own word and by its interviewee's listing.
+pub spec fn belongs_to(entry: Entry, department: Department) -> Bool {
+  match entry.source {
+    :interview(id) => (any listed in department.interviewees { same_name(id, listed) })
+      and if entry.department is some(name) { same_name(name, department.name) }
+    else => entry.department is some(name) and same_name(name, department.name)
+  }
+}
+
+// True if the item says what the entry does, with its names spelled as they are listed.
+pub spec fn is_reading_of(item: Evidence, entry: Entry, departments: [Department]) -> Bool {
+  item.shows == entry.shows and item.note == entry.note and any department in departments {
+    item.department == department.name and belongs_to(entry, department) and match entry.source {
+      :interview(id) => item.source is :interview(listed)
+        and same_name(id, listed)
+        and department.interviewees.has(listed)
+      else => item.source == entry.source
+    }
+  }
+}
+
+pub spec fn entries_on(entries: [Entry], question: Text) -> [Entry] {
+  entries.filter(entry => same_name(entry.question, question))
+}
+
+pub spec fn are_readings_of(
+  items: [Evidence],
+  entries: [Entry],
+  departments: [Department],
+) -> Bool {
+  items.size == entries.size
+    and every at, item in items { is_reading_of(item, entries[at], departments) }
+}
+
+pub spec fn is_about(issue: Issue, question: Question, entered: Form) -> Bool {
+  issue.id == question.id
+    and issue.question == question.text
+    and issue.severity == question.severity
+    and issue.standard == (question.standard else entered.standard)
+}
+
+// Each question has one issue, which holds every entry on that question and no other.
+pub spec fn are_issues_of(issues: [Issue], entered: Form) -> Bool {
+  issues.size == entered.questions.size and every at, issue in issues {
+    is_about(issue, entered.questions[at], entered)
+      and are_readings_of(
+        issue.evidence,
+        entries_on(entered.evidence, issue.id),
+        entered.departments,
+      )
+  }
+}
+
+// A worker has one spelling and one department, however they are looked up.
+pub spec fn is_unambiguous(departments: [Department]) -> Bool {
+  every a in departments {
+    every b in departments {
+      (if same_name(a.name, b.name) { a.name == b.name }) and every x in a.interviewees {
+        every y in b.interviewees {
+          if same_name(x, y) { x == y and a.name == b.name }
+        }
+      }
+    }
+  }
+}
