@@ -4,7 +4,8 @@ import ./evidence { Evidence }
 import ./form { Department, Entry, Form, GroupSize }
 import ./names { NameKey }
 import ./reading {
-  are_issues_of, are_readings_of, entries_on, is_about, is_reading_of, is_unambiguous, same_name,
+  are_issues_of, are_readings_of, belongs_to, has_good_roster, is_good_list, is_valid, entries_on,
+  is_about, is_reading_of, is_unambiguous, same_name,
 }
 import ./verdict { Severity, Standard, Verdict, weigh }
 
@@ -74,12 +75,14 @@ spec fn has_only_names_of(found: Map<NameKey, Text>, listed: [Department]) -> Bo
   }
 }
 
-spec fn has_only_workers_of(found: Map<NameKey, Worker>, listed: [Department]) -> Bool {
-  every key, worker in found {
-    key == names.key(worker.id) and any department in listed {
-      department.name == worker.department and department.interviewees.has(worker.id)
-    }
+spec fn Worker.is_listed_in(self, listed: [Department]) -> Bool {
+  any department in listed {
+    department.name == @department and department.interviewees.has(@id)
   }
+}
+
+spec fn has_only_workers_of(found: Map<NameKey, Worker>, listed: [Department]) -> Bool {
+  every key, worker in found { key == names.key(worker.id) and worker.is_listed_in(listed) }
 }
 
 spec fn has_workers(found: Map<NameKey, Worker>, ids: [Text], department: Text) -> Bool {
@@ -96,13 +99,15 @@ spec fn Roster.lists(self, listed: [Department]) -> Bool {
 }
 
 fn Roster.of(entered: Form) -> Roster {
+  claim succeeds == has_good_roster(entered.departments)
   claim if succeeds { result.lists(entered.departments) }
 
   var departments = Directory<Text> { kind: :department }
   var workers = Directory<Worker> { kind: :interviewee }
   for at, department in entered.departments {
-    invariant has_only_names_of(departments.items, entered.departments)
-    invariant has_only_workers_of(workers.items, entered.departments)
+    invariant has_good_roster(entered.departments[..at])
+    invariant has_only_names_of(departments.items, entered.departments[..at])
+    invariant has_only_workers_of(workers.items, entered.departments[..at])
     invariant every done in entered.departments[..at] {
       departments.items.get(names.key(done.name)) == done.name
     }
@@ -113,7 +118,19 @@ fn Roster.of(entered: Form) -> Roster {
 
     departments.add(department.name, department.name)
     for n, id in department.interviewees {
-      invariant has_only_workers_of(workers.items, entered.departments)
+      invariant is_good_list(department.interviewees[..n])
+      invariant every done in entered.departments[..at] {
+        every a in done.interviewees {
+          every b in department.interviewees[..n] { not same_name(a, b) }
+        }
+      }
+
+      invariant every key, worker in workers.items { key == names.key(worker.id) }
+      invariant every _, worker in workers.items {
+        worker.is_listed_in(entered.departments[..at])
+          or (worker.department == department.name and department.interviewees[..n].has(worker.id))
+      }
+
       invariant every done in entered.departments[..at] {
         has_workers(workers.items, done.interviewees, done.name)
       }
@@ -132,6 +149,12 @@ fn Roster.resolve(self, entry: Entry, at: Int) -> Evidence {
     if succeeds and @lists(listed) { is_reading_of(result, entry, listed) }
   }
 
+  claim every listed: List<Department> {
+    if fails and @lists(listed) {
+      every department in listed { not belongs_to(entry, department) }
+    }
+  }
+
   Entry { source, shows, note, .. } = entry
   :interview(id) = source else {
     name = entry.department else fail Problem.no_department(at)
@@ -147,11 +170,13 @@ fn Roster.resolve(self, entry: Entry, at: Int) -> Evidence {
 }
 
 pub fn Inspection.of(entered: Form) -> Inspection fails Problem {
+  claim succeeds == is_valid(entered)
   claim if succeeds { are_issues_of(result.issues, entered) }
   claim if succeeds { is_unambiguous(entered.departments) }
   claim if succeeds {
-    every department in entered.departments {
-      every id in department.interviewees { result.interviewees.has(id) }
+    every id: Text {
+      result.interviewees.has(id)
+        == any department in entered.departments { department.interviewees.has(id) }
     }
   }
 
@@ -165,6 +190,7 @@ pub fn Inspection.of(entered: Form) -> Inspection fails Problem {
   var issues = Directory<Issue> { kind: :question }
   for at, question in entered.questions {
     invariant issues.items.size == at
+    invariant is_good_list(entered.questions[..at].map(done => done.id))
     invariant every n, filed in issues.items.entry_list() {
       filed.key == names.key(filed.value.id)
         and is_about(filed.value, entered.questions[n], entered)
@@ -182,6 +208,11 @@ pub fn Inspection.of(entered: Form) -> Inspection fails Problem {
 
   for at, entry in entered.evidence {
     invariant issues.items.size == entered.questions.size
+    invariant every done in entered.evidence[..at] {
+      (any question in entered.questions { same_name(done.question, question.id) })
+        and any department in entered.departments { belongs_to(done, department) }
+    }
+
     invariant every n, filed in issues.items.entry_list() {
       filed.key == names.key(filed.value.id)
         and is_about(filed.value, entered.questions[n], entered)

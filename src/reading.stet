@@ -72,3 +72,33 @@ pub spec fn is_unambiguous(departments: [Department]) -> Bool {
     }
   }
 }
+
+// True if nothing in the list is blank, or another spelling of something before it.
+pub spec fn is_good_list(listed: [Text]) -> Bool {
+  every at, name in listed {
+    not names.is_blank(names.key(name))
+      and every earlier in listed[..at] { not same_name(earlier, name) }
+  }
+}
+
+// An interviewee is listed once in the whole form, and not just once in each department.
+pub spec fn has_good_roster(departments: [Department]) -> Bool {
+  is_good_list(departments.map(department => department.name))
+    and every at, department in departments {
+      is_good_list(department.interviewees) and every earlier in departments[..at] {
+        every a in earlier.interviewees {
+          every b in department.interviewees { not same_name(a, b) }
+        }
+      }
+    }
+}
+
+// A form is valid if it lists each name once, and every entry goes with names that it lists.
+pub spec fn is_valid(entered: Form) -> Bool {
+  has_good_roster(entered.departments)
+    and is_good_list(entered.questions.map(question => question.id))
+    and every entry in entered.evidence {
+      (any question in entered.questions { same_name(entry.question, question.id) })
+        and any department in entered.departments { belongs_to(entry, department) }
+    }
+}
