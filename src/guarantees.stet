@@ -1,6 +1,11 @@
 // Proofs that compare the verdicts on two lists of evidence.
 import ./counting { more_names_count_more, one_name_counts_once, same_names_same_count }
 import ./evidence { Evidence, Tally, deniers, places, speakers }
+import ./form { Department, Entry, Form }
+import ./inspection { Inspection, Issue }
+import ./reading {
+  are_issues_of, are_readings_of, entries_on, is_reading_of, is_unambiguous, same_name,
+}
 import ./verdict { Severity, Standard, weigh }
 
 // An item bears on a verdict unless it's a document or an observation of compliance.
@@ -37,6 +42,88 @@ pub proof fn repeats_and_clean_records_change_nothing(
   same_names_same_count(speakers(a, :violation), speakers(b, :violation))
   same_names_same_count(deniers(a), deniers(b))
   same_names_same_count(places(a), places(b))
+}
+
+// True if two entries give the same answer from the same source, however their names are spelled.
+spec fn says_the_same(a: Entry, b: Entry) -> Bool {
+  same_name(a.question, b.question) and a.shows == b.shows and match a.source {
+    :interview(worker) => b.source is :interview(other) and same_name(worker, other)
+    else => a.source == b.source
+      and a.department is some(name)
+      and b.department is some(other)
+      and same_name(name, other)
+  }
+}
+
+spec fn are_entries_covered(part: [Entry], whole: [Entry]) -> Bool {
+  every entry in part {
+    if entry.source is :interview(_) or entry.shows == :violation {
+      any other in whole { says_the_same(entry, other) }
+    }
+  }
+}
+
+// The same holds from the form onward, even if a repeat spells its worker another way.
+pub proof fn repeats_and_clean_records_in_a_form_change_nothing(a: Form, b: Form) {
+  require a.departments == b.departments, a.questions == b.questions, a.standard == b.standard
+  require are_entries_covered(a.evidence, b.evidence), are_entries_covered(b.evidence, a.evidence)
+
+  claim if Inspection.of(a) returns first and Inspection.of(b) returns second {
+    every at, issue in first.issues {
+      Tally.of(issue.evidence) == Tally.of(second.issues[at].evidence)
+        and issue.verdict() == second.issues[at].verdict()
+    }
+  }
+
+  if Inspection.of(a) returns first and Inspection.of(b) returns second {
+    prove every at, issue in first.issues {
+      Tally.of(issue.evidence) == Tally.of(second.issues[at].evidence)
+        and issue.verdict() == second.issues[at].verdict()
+    } by {
+      other = second.issues[at]
+      ours = entries_on(a.evidence, issue.id)
+      theirs = entries_on(b.evidence, issue.id)
+      each_question_is_covered(a.evidence, b.evidence, issue.id)
+      each_question_is_covered(b.evidence, a.evidence, issue.id)
+      prove other.id == issue.id and are_readings_of(issue.evidence, ours, a.departments)
+      prove are_readings_of(other.evidence, theirs, a.departments)
+      readings_are_covered(issue.evidence, ours, other.evidence, theirs, a.departments)
+      readings_are_covered(other.evidence, theirs, issue.evidence, ours, a.departments)
+      repeats_and_clean_records_change_nothing(
+        issue.evidence, other.evidence, issue.standard, issue.severity,
+      )
+    }
+  }
+}
+
+proof fn each_question_is_covered(part: [Entry], whole: [Entry], question: Text) {
+  require are_entries_covered(part, whole)
+
+  claim are_entries_covered(entries_on(part, question), entries_on(whole, question))
+}
+
+proof fn readings_are_covered(
+  part: [Evidence],
+  part_entries: [Entry],
+  whole: [Evidence],
+  whole_entries: [Entry],
+  departments: [Department],
+) {
+  require is_unambiguous(departments), are_entries_covered(part_entries, whole_entries)
+  require are_readings_of(part, part_entries, departments)
+  require are_readings_of(whole, whole_entries, departments)
+
+  claim is_covered(part, whole)
+
+  prove every at, item in part {
+    every n, other in whole {
+      if says_the_same(part_entries[at], whole_entries[n]) {
+        other.source == item.source
+          and other.department == item.department
+          and other.shows == item.shows
+      }
+    }
+  }
 }
 
 // One worker's word can't establish a violation when the standard asks for more than one voice.
