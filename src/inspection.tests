@@ -51,6 +51,15 @@ test "a name is listed once, and isn't blank" {
   expect Inspection.of(entered) fails :listed_twice(:question, "PAY")
 }
 
+test "a refusal says what to mend" {
+  expect "{Problem.blank_name(:question)}" == "each question needs a name with a letter or a digit"
+  expect "{Problem.listed_twice(:interviewee, "w 1")}" == "interviewee 'w 1' is listed twice"
+  expect "{Problem.no_department(4)}"
+    == "evidence[4]: a document or an observation needs a department"
+  expect "{Problem.wrong_department(4, "W1", "Sewing")}"
+    == "evidence[4]: interviewee 'W1' is listed under 'Sewing'"
+}
+
 test "each question is weighed on its own evidence, by its own standard if it has one" {
   var entered = form_with([reports("W1")]), lenient = usual
   lenient.established.workers = 1
