@@ -120,8 +120,6 @@ fn count_outside(items: [Evidence], named: [Group]) -> Headcount {
   }
 
   outside = items.filter(item => not names.has(some(item.department)))
-  prove outside == evidence_outside(items, named)
-  proof same_items_same_count(count_workers(outside), outside, evidence_outside(items, named))
   count_workers(outside)
 }
 

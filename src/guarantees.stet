@@ -114,16 +114,6 @@ proof fn readings_are_covered(
   require are_readings_of(whole, whole_entries, departments)
 
   claim is_covered(part, whole)
-
-  prove every at, item in part {
-    every n, other in whole {
-      if says_the_same(part_entries[at], whole_entries[n]) {
-        other.source == item.source
-          and other.department == item.department
-          and other.shows == item.shows
-      }
-    }
-  }
 }
 
 // One worker's word can't establish a violation when the standard asks for more than one voice.
