@@ -17,7 +17,12 @@ pub data Issue {
   evidence: List<Evidence>,
 }
 
-pub fn Issue.verdict(self) -> Verdict { weigh(@evidence, @standard, @severity) }
+pub fn Issue.verdict(self) -> Verdict {
+  // The claims on `weigh` reach the reports only if it's given all of the issue, unaltered.
+  claim result == weigh(@evidence, @standard, @severity)
+
+  weigh(@evidence, @standard, @severity)
+}
 
 // The evidence spells each worker and department as the form's list of departments does.
 pub type Inspection {
