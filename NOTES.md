@@ -13,6 +13,9 @@
    says that they can't alone. Today no document or observation of compliance lowers a finding,
    since a violation may be hidden on the day of the visit. The inspector sees the conflict.
 4. **Which rating scale is wanted?** The spec gives none. The one in README.md is ours.
+5. **Should a form be refused if two listed interviewees differ only in spacing?** Today they are
+   two workers, since `Sok Ha` and `So Kha` may be. So one person who is listed as both `Sok Dara`
+   and `SokDara` could count twice. The search for identifiers treats them as the same.
 
 ## Rules that must always hold
 1. A worker counts once on an issue, however often they repeat it.
@@ -26,10 +29,11 @@
 
 ## Other rules
 - A worker who both reports and denies a violation counts as reporting it. The inspector is told.
-- Names match whatever their case, extra spaces or digits, and punctuation counts as a space: `W-01`,
-  `w01` and `W០១` are one worker, though `W1` is another. A name needs a letter or a digit.
-- In the form, a space between Latin letters or between digits tells two names apart, so `Sok Ha`
-  and `So Kha` may both be listed, as two workers.
+- Names match whatever their case, extra spaces or digits, and punctuation counts as a space:
+  `W-01`, `w01` and `W០១` are one worker, though `W1` is another.
+- A name needs a letter or a digit.
+- In the form, a space between Latin letters or between digits tells two names apart, so evidence
+  from `SokDara` is refused if only `Sok Dara` is listed.
 - The search for identifiers ignores all spacing and punctuation, and errs toward refusing: `Isa`
   clashes with "Is a nurse on duty?", and `11` with question `1.1`. It doesn't look inside a longer
   number or Latin word, so `Dara` isn't found in "Darany".

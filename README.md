@@ -64,8 +64,8 @@ It gets each question's finding and rating, but no evidence, notes or standards.
   least `minimum_group`.
 - Small departments are pooled, with the smallest other one if the pool is still too small. If any
   row then can't be shown, none is.
-- No report is written if a name or a question in it has an interviewee's identifier. Codes such
-  as `W01` are best, since an identifier such as `2` would clash with "over 2 hours".
+- No report is written if a name or a question in it has an interviewee's identifier, however that
+  is spaced. Codes such as `W01` are best, since one such as `2` would clash with "over 2 hours".
 
 A finding alone can still hint at who spoke (see [NOTES.md](NOTES.md)), so read it before sending.
 
@@ -88,20 +88,41 @@ For a layout of your own, use each of `inspected.issues` and its `verdict()`, or
 `findings`.
 
 ## What is proved, and what isn't
-Proved, for any evidence on an issue:
-- Each identifier counts once. Repeating or reordering evidence changes no total and no finding.
-- Adding records that show compliance changes no status, scope or rating.
-- An issue is unsupported exactly when nothing shows a violation.
+The proofs start from a parsed form, and end at the findings that are about to be printed. They
+cover calls that return, and take on trust which spellings of a name match.
+
+Proved of reading a form:
+- It is accepted exactly when no listed name is blank or repeated, and each entry's question,
+  interviewee and department are listed and go together.
+- Each question's issue has its severity, its standard and exactly the entries on it, each under
+  the worker and department that the form lists.
+
+Proved of weighing it:
+- Each interviewee counts once. Repeating or reordering entries, even under another spelling,
+  changes no total and no finding.
+- Adding documents or observations that show compliance changes no status, scope or rating.
+- An issue's status, scope and rating are exactly those in "How it is weighed".
+- More evidence of a violation never lowers a status, a scope or a rating.
 - One worker alone can't establish a violation, unless the standard accepts one worker or one kind
-  of source.
-- The factory's findings are the same as the inspector's, and none is left out.
-- Each count of workers in them has at least the minimum on both sides. An issue's rows add up to
-  its total, so subtraction leaves nobody over. This holds because the counts are checked on every
-  call, and withheld if they fail.
+  of source. Nor can they make it widespread, unless it accepts one worker or one department.
 
-Checked on every run: no entered text in the factory's version has a listed identifier. The search
-is only tested, and can't see a worker who is described in other words.
+Proved of the factory's version:
+- Its findings are the same as the inspector's, and none is left out.
+- A total counts the workers who answered that question. A department's row counts just those in
+  that department, and the pooled row those in all the departments that have no row.
 
-Only tested: reading the form, matching spellings of a name, sorting evidence into issues, the
-thresholds (against a plain model), the ratings, which departments are pooled, and the printed text
-of both reports, including that identifiers and notes leave no trace in the factory's.
+Checked on every run, with a proof that the check is never skipped:
+- Each count of workers has at least the minimum on both sides. An issue's rows add up to its
+  total, so subtraction leaves nobody over. Counts that fail this are withheld.
+- All the entered text that the factory's version prints is searched for every listed identifier,
+  and the report is refused exactly when the search finds one. The search itself is only tested,
+  and can't see a worker who is described in other words. The report's own words, its counts and
+  its date aren't searched.
+
+Only tested:
+- Parsing the JSON, matching spellings of a name, the refusals' wording and the exit codes.
+- Which departments are pooled, and that rows are shown when they may be. The factory's whole
+  report is compared with a plain model. That the choice of rows gives away nobody's answer is
+  tried for nine workers.
+- The printed text of both reports, with their summaries, and that identifiers and notes leave no
+  trace in the factory's.
