@@ -47,3 +47,16 @@ test "a huge minimum withholds every count, but not the finding" {
   report = report_on(Form { ..form_with(interviews(9, 9)), minimum_group: Int.max_value() })
   expect report.ends_with("  Finding: established, widespread\n  Rating: high\n")
 }
+
+// Each pair looks the same on the page: Chenda, Sreymom, Sophea and Sina.
+test "a Khmer identifier that's typed with other keys stops the report" {
+  (worker, typed) = each(
+    ("ចិន\u{17d2}\u{178f}\u{17b6}", "ចិន\u{17d2}\u{178a}\u{17b6}"),
+    ("ស្រីម\u{17bb}\u{17c6}", "ស្រីម\u{17c6}\u{17bb}"),
+    ("ស\u{17c4}ភា", "ស\u{17c1}\u{17b6}ភា"),
+    ("ស\u{17ca}\u{17b8}ណា", "ស\u{17bb}\u{17b8}ណា"),
+  )
+  var entered = form_with([reports(worker)])
+  entered.questions[0].text = "តើ{typed}បានទទួលប្រាក់ឈ្នួលទេ?"
+  expect report_on(entered) fails NamesInterviewee { worker, .. }
+}

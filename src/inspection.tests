@@ -51,6 +51,15 @@ test "a name is listed once, and isn't blank" {
   expect Inspection.of(entered) fails :listed_twice(:question, "PAY")
 }
 
+test "a Khmer name that's typed with other keys isn't a second worker" {
+  (chenda, look_alike) = ("ចិន\u{17d2}\u{178f}\u{17b6}", "ចិន\u{17d2}\u{178a}\u{17b6}")
+  var entered = form_with([reports(chenda), reports(look_alike)])
+  expect Inspection.of(entered) fails :listed_twice(:interviewee, _)
+
+  entered.departments = form_with([reports(chenda)]).departments
+  expect Inspection.of(entered).issues[0].evidence == [reports(chenda), reports(chenda)]
+}
+
 test "a refusal says what to mend" {
   expect "{Problem.blank_name(:question)}" == "each question needs a name with a letter or a digit"
   expect "{Problem.listed_twice(:interviewee, "w 1")}" == "interviewee 'w 1' is listed twice"
