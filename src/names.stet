@@ -1,5 +1,6 @@
 // Compares names that people type, in Khmer or in English.
 import unicode
+import ./khmer
 
 // A name reduced to its words and numbers, each with a space on both sides. "W-01", "w 01" and
 // "W០១" all have the key " w 01 ".
@@ -20,7 +21,7 @@ fn kind_of(c: Char) -> CharKind {
 
 pub fn key(name: Str) -> NameKey {
   var words = "", previous = CharKind.separator
-  for c in unicode.name_key(unicode.nfkc(name)).chars {
+  for c in khmer.respell(unicode.name_key(unicode.nfkc(name))).chars {
     // Khmer keyboards type a zero-width space, which nobody can see in a name.
     if unicode.is_default_ignorable(c) { continue }
 
@@ -51,7 +52,7 @@ pub type Searchable { letters: Text, edges: Set<Int> }
 pub fn Searchable.of(text: Str) -> Searchable {
   // An invisible character may be all that parts a name from the word beside it.
   var spaced = ""
-  for c in text.chars {
+  for c in khmer.respell(text).chars {
     spaced.push_char(if unicode.is_default_ignorable(c) { ' ' } else { c })
   }
 
