@@ -51,6 +51,10 @@ test "a name is listed once, and isn't blank" {
   expect Inspection.of(entered) fails :listed_twice(:question, "PAY")
 }
 
+test "a stray accent or vowel sign isn't a name" {
+  expect with_department("Dye", each("´", "\u{301}", "\u{17b6}")) fails :blank_name(:interviewee)
+}
+
 test "a Khmer name that's typed with other keys isn't a second worker" {
   (chenda, look_alike) = ("ចិន\u{17d2}\u{178f}\u{17b6}", "ចិន\u{17d2}\u{178a}\u{17b6}")
   var entered = form_with([reports(chenda), reports(look_alike)])
