@@ -38,7 +38,9 @@ pub fn key(name: Str) -> NameKey {
 }
 
 // True if the name has no letter and no digit.
-pub fn is_blank(name: NameKey) -> Bool { name == " " }
+pub fn is_blank(name: NameKey) -> Bool {
+  not Text(name).chars.any(c => unicode.is_letter(c) or unicode.is_digit(c))
+}
 
 // A name's letters and digits, run together. "Sok Dara" and "SokDara" both have "sokdara".
 pub type Letters = distinct Text
