@@ -60,3 +60,10 @@ test "a Khmer identifier that's typed with other keys stops the report" {
   entered.questions[0].text = "តើ{typed}បានទទួលប្រាក់ឈ្នួលទេ?"
   expect report_on(entered) fails NamesInterviewee { worker, .. }
 }
+
+test "an identifier with other accents or another apostrophe stops the report" {
+  spellings = each(["Sophéa", "Sophea"], ["Đào", "Dao"], ["Sam'ol", "Sam´ol"], ["Sam'ol", "Samʼol"])
+  var entered = form_with([reports(each(spellings))])
+  entered.questions[0].text = "Was {each(spellings)} paid?"
+  expect report_on(entered) fails NamesInterviewee { .. }
+}
