@@ -82,3 +82,43 @@ test "the search agrees with trying every run of words" (text: Phrase, name: Phr
 test "any name is found between any two texts" (before: Text, name: Text, after: Text) {
   if not is_blank(key(name)) { expect finds("{before} {name} {after}", name) }
 }
+
+table Letter | plain: Str {
+  a          | "a"
+  e          | "e"
+  n          | "n"
+  o          | "o"
+}
+
+type Accent = Int where 0x300 <= it <= 0x33f
+type Decoration = bare | accent(Accent) | composed(Accent) | apostrophe(Apostrophe)
+
+table Apostrophe | spelling: Str {
+  straight       | "'"
+  curly          | "’"
+  acute          | "´"
+  grave          | "`"
+  modifier       | "ʼ"
+  turned         | "ʻ"
+}
+
+fn decorated(letter: Letter, decoration: Decoration) -> Text {
+  match decoration {
+    :bare => letter.plain
+    :accent(code) => "{letter.plain}{char_at(code)}"
+    :composed(code) => unicode.nfc("{letter.plain}{char_at(code)}")
+    :apostrophe(mark) => letter.plain + mark.spelling
+  }
+}
+
+fn char_at(code: Int) -> Char {
+  Char.of(u32(code)) else panic("no test asks for a surrogate")
+}
+
+type Decorated = List<(Letter, Decoration, Decoration)> where 1 <= it.size <= 6
+
+test "a name is found whatever accents it has, in the list or in the text" (name: Decorated) {
+  listed = name.map(((letter, decoration, _)) => decorated(letter, decoration)).join("")
+  written = name.map(((letter, _, decoration)) => decorated(letter, decoration)).join("")
+  expect finds("Was {written} paid?", listed)
+}
