@@ -36,9 +36,10 @@
 - A name needs a letter or a digit.
 - In the form, a space between Latin letters or between digits tells two names apart, so evidence
   from `SokDara` is refused if only `Sok Dara` is listed.
-- The search for identifiers ignores all spacing and punctuation, and errs toward refusing: `Isa`
-  clashes with "Is a nurse on duty?", and `11` with question `1.1`. It doesn't look inside a longer
-  number or Latin word, so `Dara` isn't found in "Darany".
+- In the form, accents tell two names apart too.
+- The search for identifiers ignores all spacing, punctuation and accents, and errs toward refusing:
+  `Isa` clashes with "Is a nurse on duty?", and `11` with question `1.1`. It doesn't look inside a
+  longer number or Latin word, so `Dara` isn't found in "Darany".
 - An unknown field, a name that's listed twice, or evidence with an unlisted name is refused.
 - A worker belongs to one department, and an interview counts toward that department.
 - A document that covers several departments has to be entered once for each.

@@ -1,4 +1,5 @@
 // Compares names that people type, in Khmer or in English.
+import text_search
 import unicode
 import ./khmer
 
@@ -15,6 +16,9 @@ fn kind_of(c: Char) -> CharKind {
   if c == ' ' or not unicode.is_printable(c) or unicode.is_punctuation_or_symbol(c) {
     return :separator
   }
+
+  // Unicode counts apostrophes such as ʼ as letters, though of no script.
+  if unicode.category(c) == :modifier_letter and unicode.script(c) == :common { return :separator }
 
   :standalone
 }
@@ -42,10 +46,13 @@ pub fn is_blank(name: NameKey) -> Bool {
   not Text(name).chars.any(c => unicode.is_letter(c) or unicode.is_digit(c))
 }
 
-// A name's letters and digits, run together. "Sok Dara" and "SokDara" both have "sokdara".
+// A name's letters and digits, run together without accents. "Sok Dara" and "SokDará" both have
+// "sokdara".
 pub type Letters = distinct Text
 
-pub fn letters_of(name: Str) -> Letters { Letters(Text(key(name)).replace(" ", "")) }
+pub fn letters_of(name: Str) -> Letters {
+  Letters(text_search.fold(Text(key(name))).replace(" ", ""))
+}
 
 // A text that's ready to be searched. `edges` has each place in `letters` where a word begins or
 // ends.
@@ -59,7 +66,7 @@ pub fn Searchable.of(text: Str) -> Searchable {
   }
 
   var letters = "", edges = Set.of([0])
-  for word in Text(key(spaced)).words() {
+  for word in text_search.fold(Text(key(spaced))).words() {
     letters.add(word)
     edges.add(letters.size)
   }

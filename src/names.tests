@@ -122,3 +122,8 @@ test "a name is found whatever accents it has, in the list or in the text" (name
   written = name.map(((letter, _, decoration)) => decorated(letter, decoration)).join("")
   expect finds("Was {written} paid?", listed)
 }
+
+// A name with nothing to search for would be found in every text.
+test "a name that isn't blank has something to search for" (name: Text) {
+  if not is_blank(key(name)) { expect not finds("", name) }
+}
