@@ -67,3 +67,10 @@ test "an identifier with other accents or another apostrophe stops the report" {
   entered.questions[0].text = "Was {each(spellings)} paid?"
   expect report_on(entered) fails NamesInterviewee { .. }
 }
+
+test "an identifier that touches a symbol, a numeral or another word stops the report" {
+  var entered = form_with([reports("W01"), reports("Dara")])
+  entered.questions[0].text =
+    each("Was №W01 paid?", "Was W01² paid?", "W01២ដង", "Was workerW01 paid?", "Was MsDara paid?")
+  expect report_on(entered) fails NamesInterviewee { .. }
+}
