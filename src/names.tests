@@ -38,6 +38,19 @@ test "part of a longer word or number isn't a mention" {
   expect not finds(each("Sok Darany", "Visok Dara", "Sok and Dara"), "Sok Dara")
 }
 
+// These ranges have every script in daily use, and the symbols that stand for letters or digits.
+test "a name is hidden only by a neighbor that makes a longer word or number of it" {
+  (first, last) = each((0, 0x33ff), (0xfb00, 0xffff), (0x1d400, 0x1d7ff), (0x1f100, 0x1f2ff))
+  for code in first..=last {
+    c = char_at(code)
+    kind = unicode.category(c)
+    is_latin = unicode.script(c) == :latin
+    if not (is_latin and kind == :uppercase_letter) { expect finds("{c}W01", "W01") }
+    if not (is_latin and kind == :lowercase_letter) { expect finds("Dara{c}", "Dara") }
+    if c is not '0'..='9' { expect finds("{c}17{c}", "17") }
+  }
+}
+
 test "a near miss doesn't hide a later mention, even one that overlaps it" {
   expect finds("W12 and W1", "W1")
   expect finds("Ana Na Na", "Nana")
