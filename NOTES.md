@@ -39,7 +39,8 @@
 - In the form, accents tell two names apart too.
 - The search for identifiers ignores all spacing, punctuation and accents, and errs toward refusing:
   `Isa` clashes with "Is a nurse on duty?", and `11` with question `1.1`. It doesn't look inside a
-  longer number or Latin word, so `Dara` isn't found in "Darany".
+  longer number or Latin word, so `Dara` isn't found in "Darany". A capital after a small letter
+  starts a new word, and another script's digits start a new number.
 - An unknown field, a name that's listed twice, or evidence with an unlisted name is refused.
 - A worker belongs to one department, and an interview counts toward that department.
 - A document that covers several departments has to be entered once for each.

@@ -50,23 +50,41 @@ pub fn is_blank(name: NameKey) -> Bool {
 // "sokdara".
 pub type Letters = distinct Text
 
-pub fn letters_of(name: Str) -> Letters {
-  Letters(text_search.fold(Text(key(name))).replace(" ", ""))
-}
+pub fn letters_of(name: Str) -> Letters { Letters(Searchable.of(name).letters) }
 
 // A text that's ready to be searched. `edges` has each place in `letters` where a word begins or
 // ends.
 pub type Searchable { letters: Text, edges: Set<Int> }
 
+fn is_latin(c: Char, case: unicode.Category) -> Bool {
+  unicode.category(c) == case and unicode.script(c) == :latin
+}
+
+// Each script's digits are in a row, so its zero tells them from another's.
+fn zero_of(c: Char) -> Int? { Int(c) - try unicode.digit_value(c) }
+
+// True if a reader would see one word or number go on. A capital after a small letter starts a new
+// word, as in "workerW01".
+fn runs_on(previous: Char, c: Char) -> Bool {
+  if unicode.is_digit(previous) { return zero_of(previous) == zero_of(c) }
+  if is_latin(previous, :lowercase_letter) { return is_latin(c, :lowercase_letter) }
+
+  is_latin(previous, :uppercase_letter)
+    and (is_latin(c, :uppercase_letter) or is_latin(c, :lowercase_letter))
+}
+
 pub fn Searchable.of(text: Str) -> Searchable {
-  // An invisible character may be all that parts a name from the word beside it.
-  var spaced = ""
-  for c in khmer.respell(text).chars {
-    spaced.push_char(if unicode.is_default_ignorable(c) { ' ' } else { c })
+  // The words are parted first, since `key` would read "№W01²" as "NoW012", and would drop an
+  // invisible character that may be all that parts a name from the word beside it.
+  var spaced = "", previous = ' '
+  for c in khmer.respell(unicode.nfc(text)).chars {
+    if not runs_on(previous, c) { spaced.push(' ') }
+    spaced.push_char(c)
+    previous = c
   }
 
   var letters = "", edges = Set.of([0])
-  for word in text_search.fold(Text(key(spaced))).words() {
+  for word in text_search.fold(unicode.nfd(Text(key(spaced)))).words() {
     letters.add(word)
     edges.add(letters.size)
   }
