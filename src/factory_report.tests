@@ -74,3 +74,21 @@ test "an identifier that touches a symbol, a numeral or another word stops the r
     each("Was №W01 paid?", "Was W01² paid?", "W01២ដង", "Was workerW01 paid?", "Was MsDara paid?")
   expect report_on(entered) fails NamesInterviewee { .. }
 }
+
+test "a department that's named like the pooled row is counted in it" {
+  var entered =
+    form_with(interviews(4, 3) + interviews(3, 3, "Cutting") + interviews(3, 3, "Boiler"))
+  for edit entry in entered.evidence { entry.department = none }
+  entered.departments[0].name = "All other departments"
+  entered.departments.push(form.Department {
+    name: "Dye",
+    interviewees: entered.departments[2].interviewees.split_off(3),
+  })
+
+  expect report_on(entered).ends_with("""
+      Workers reporting a violation: 10 of 19
+        Sewing: 4 of 7
+        All other departments: 6 of 12
+
+    """)
+}
