@@ -92,3 +92,25 @@ test "a department that's named like the pooled row is counted in it" {
 
     """)
 }
+
+fn row_labels(report: Str) -> List<Text> {
+  report.lines().filter(line => line.starts_with("    ")).map(line => line.trim().cut(':').0)
+}
+
+// The names come from a report itself, so this covers any label that a later change adds.
+test "no two rows read alike, even if a department is named after one" {
+  large = interviews(each(2, 3, 4), 3, "Cutting") + interviews(4, 4)
+  var entered = form_with(large + interviews(3, 3, "Boiler"))
+  for edit entry in entered.evidence { entry.department = none }
+  moved = entered.departments[2].interviewees.split_off(each(3, 5))
+  entered.departments.push(form.Department { name: "Dye", interviewees: moved })
+
+  for label in row_labels(report_on(entered)) {
+    if entered.departments.any(department => department.name == label) { continue }
+
+    var renamed = copy entered
+    renamed.departments[each(0, 1)].name = each(label, label.upper_ascii(), " {label}.")
+    labels = row_labels(report_on(renamed))
+    expect Set.of(labels.map(printed_label => names.key(printed_label))).size == labels.size
+  }
+}
