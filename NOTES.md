@@ -47,5 +47,6 @@
 - A question with no evidence is unsupported. Only the inspector is told that none was entered.
 - A suspected issue has a scope too. Its rating ranks below that of any established violation.
 - A department is small, on a question, if fewer than twice the minimum answered it there.
+- A department that is itself called "All other departments" is always pooled.
 - Reports list questions as they were entered, and departments by name. Their own wording is English.
 - A line break in entered text is printed as a space, and other control characters as `�`.

@@ -7,6 +7,9 @@ import ./evidence {
   Evidence, Headcount, by_department, count_workers, deniers, is_count_of, speakers,
 }
 import ./form { GroupSize }
+import ./names
+
+pub const pool_label = "All other departments"
 
 // A group with no department pools all the departments that aren't named.
 pub data Group { department: Text?, workers: Headcount }
@@ -33,6 +36,12 @@ fn may_show(workers: Headcount, minimum: GroupSize) -> Bool {
 // True if some split of this many workers' answers could be shown.
 fn is_large_enough(workers: Headcount, minimum: GroupSize) -> Bool {
   workers.asked() / 2 >= minimum
+}
+
+// A department that's called what the pool is called goes into it, so that no two rows read alike.
+fn may_name(department: Group, minimum: GroupSize) -> Bool {
+  is_large_enough(department.workers, minimum)
+    and department.department.map(name => names.key(name)) != names.key(pool_label)
 }
 
 fn combined(groups: [Group]) -> Headcount {
@@ -92,16 +101,16 @@ fn count_by_department(items: [Evidence]) -> List<Group> {
   })
 }
 
-// This must go only by how many were asked. If it went by their answers, the choice of which
-// departments to pool would give those answers away.
+// This must go only by names and by how many were asked. If it went by their answers, the choice of
+// which departments to pool would give those answers away.
 fn departments_to_name(departments: [Group], minimum: GroupSize) -> List<Group> {
   claim every group in result { departments.has(group) }
   claim if departments.all_distinct(group => group.department) {
     result.all_distinct(group => group.department)
   }
 
-  var named = departments.filter(group => is_large_enough(group.workers, minimum))
-  pool = combined(departments.filter(group => not is_large_enough(group.workers, minimum)))
+  var named = departments.filter(group => may_name(group, minimum))
+  pool = combined(departments.filter(group => not may_name(group, minimum)))
   if pool.asked() > 0
       and not is_large_enough(pool, minimum)
       and named.find_min_by(group => group.workers.asked()) is some(smallest) {
@@ -114,12 +123,12 @@ fn departments_to_name(departments: [Group], minimum: GroupSize) -> List<Group> 
 fn count_outside(items: [Evidence], named: [Group]) -> Headcount {
   claim is_count_of(result, evidence_outside(items, named))
 
-  names = Set.of(named.map(group => group.department))
+  listed = Set.of(named.map(group => group.department))
   prove every item in items {
-    names.has(some(item.department)) == is_named(named, item.department)
+    listed.has(some(item.department)) == is_named(named, item.department)
   }
 
-  outside = items.filter(item => not names.has(some(item.department)))
+  outside = items.filter(item => not listed.has(some(item.department)))
   count_workers(outside)
 }
 

@@ -1,6 +1,6 @@
 // The protected report for management. Its types have no place for evidence, notes or identifiers.
 import time
-import ./disclosure { Breakdown }
+import ./disclosure { Breakdown, pool_label }
 import ./evidence { Headcount, source_shows }
 import ./form { GroupSize }
 import ./inspection { Inspection, Issue }
@@ -160,11 +160,7 @@ fn Finding.pieces(self) -> List<Piece> {
   shown = @workers else return pieces
   pieces += count_line("  ", :own("Workers reporting a violation"), shown.total)
   for group in shown.groups {
-    label: Piece = if group.department is some(name) {
-      :entered(name)
-    } else {
-      :own("All other departments")
-    }
+    label: Piece = if group.department is some(name) { :entered(name) } else { :own(pool_label) }
 
     pieces += count_line("    ", label, group.workers)
   }
