@@ -1,0 +1,25 @@
+#!/bin/sh
+# Adds the library to another project, and runs README.md's example there.
+set -eu
+project="$(cd "$(dirname "$0")/.." && pwd)"
+example="$project/examples/lotus.json"
+
+stet new caller tool empty
+cd caller
+stet add "$project" labor/findings
+
+sed -n '/^```stet$/,/^```$/p' "$project/README.md" | grep -v '^```' > src/reports.stet
+cat > src/main.stet <<'END'
+import io
+import ./reports
+
+fn main() {
+  (for_inspector, for_factory) = reports.both_reports(io.read_stdin())
+  io.write_stdout(for_inspector + for_factory)
+}
+END
+stet build --dev -o caller
+
+./caller < "$example" > got.txt
+{ "$PROGRAM" inspector "$example"; "$PROGRAM" factory "$example"; } > expected.txt
+cmp got.txt expected.txt
