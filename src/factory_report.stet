@@ -1,6 +1,6 @@
 // The protected report for management. Its types have no place for evidence, notes or identifiers.
 import time
-import ./disclosure { Breakdown, pool_label }
+import ./disclosure { Breakdown }
 import ./evidence { Headcount, source_shows }
 import ./form { GroupSize }
 import ./inspection { Inspection, Issue }
@@ -139,13 +139,9 @@ pub fn FactoryReport.render(self) -> Text {
 }
 
 fn FactoryReport.pieces(self) -> List<Piece> {
-  var pieces: List<Piece> = [
-    :own("FACTORY REPORT\nWorkers are counted only where at least "),
-    :number(@minimum_group),
-    :own(" reported a violation and "),
-    :number(@minimum_group),
-    :own(" did not.\nWhere there is no count, workers may or may not have been asked.\n\n"),
-  ]
+  var pieces: List<Piece> = [:own(:factory_title), :own(:minimum_opening), :number(@minimum_group)]
+  pieces += [:own(:minimum_middle), :number(@minimum_group), :own(:minimum_closing)]
+  pieces += [:own(:no_count), :own(:line)]
   pieces += summary(@factory, @date, @findings.map(finding => finding.verdict))
   for finding in @findings { pieces += finding.pieces() }
   pieces
@@ -153,21 +149,19 @@ fn FactoryReport.pieces(self) -> List<Piece> {
 
 fn Finding.pieces(self) -> List<Piece> {
   var pieces = heading(@id, @question, @verdict)
-  if @records_disagree {
-    pieces.push(:own("  Factory records that show compliance do not overturn this.\n"))
-  }
+  if @records_disagree { pieces += [:own(:indent), :own(:records_disagree)] }
 
   shown = @workers else return pieces
-  pieces += count_line("  ", :own("Workers reporting a violation"), shown.total)
+  pieces += count_line(:own(:reporting), shown.total)
   for group in shown.groups {
-    label: Piece = if group.department is some(name) { :entered(name) } else { :own(pool_label) }
-
-    pieces += count_line("    ", label, group.workers)
+    label: Piece = if group.department is some(name) { :entered(name) } else { :own(:pool) }
+    pieces.push(:own(:indent))
+    pieces += count_line(label, group.workers)
   }
 
   pieces
 }
 
-fn count_line(indent: Literal, label: Piece, workers: Headcount) -> List<Piece> {
-  [Piece.own(indent), label, :own(": ")] + share(workers) + [Piece.own("\n")]
+fn count_line(label: Piece, workers: Headcount) -> List<Piece> {
+  [Piece.own(:indent), label, :own(:colon)] + share(workers) + [Piece.own(:line)]
 }

@@ -31,7 +31,7 @@ pub type Status = unsupported | suspected | established
 pub type Scope = isolated | widespread
 
 // These are in order, from best to worst.
-pub table Rating | label: Literal {
+pub table Rating | label: Str {
   no_finding     | "no finding"
   follow_up      | "follow up"
   low            | "low"

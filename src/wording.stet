@@ -2,18 +2,54 @@
 import printf
 import time
 import unicode
+import ./disclosure { pool_label }
 import ./evidence { Headcount }
-import ./verdict { Status, Verdict, worst }
+import ./verdict { Rating, Scope, Status, Verdict, worst }
 
-// A part of a report. A Literal can only be written in the source code, so the one way to print
-// what somebody typed is `entered`, and that is what gets searched for identifiers.
-pub type Piece = own(Literal) | number(Int) | date(time.Date) | entered(Text)
+pub table Phrase   | words: Str {
+  factory_title    | "FACTORY REPORT\n"
+  minimum_opening  | "Workers are counted only where at least "
+  minimum_middle   | " reported a violation and "
+  minimum_closing  | " did not.\n"
+  no_count         | "Where there is no count, workers may or may not have been asked.\n"
+  factory          | "Factory: "
+  inspected        | "Inspected: "
+  issues           | "Issues: "
+  overall_rating   | "Overall rating: "
+  finding          | "Finding: "
+  rating           | "Rating: "
+  records_disagree | "Factory records that show compliance do not overturn this.\n"
+  reporting        | "Workers reporting a violation"
+  pool             | pool_label
+  of               | " of "
+  before_id        | "["
+  after_id         | "] "
+  colon            | ": "
+  comma            | ", "
+  space            | " "
+  indent           | "  "
+  line             | "\n"
+}
+
+// A part of a report. Only `entered` can hold a text, so it is the one way to print what somebody
+// typed, and that is what gets searched for identifiers.
+pub type Piece =
+  | own(Phrase)
+  | status(Status)
+  | scope(Scope)
+  | rating(Rating)
+  | number(Int)
+  | date(time.Date)
+  | entered(Text)
 
 pub fn printed(pieces: [Piece]) -> Text {
   var text = ""
   for piece in pieces {
     match piece {
-      :own(words) => text.add(words)
+      :own(phrase) => text.add(phrase.words)
+      :status(status) => text.add(status.name)
+      :scope(scope) => text.add(scope.name)
+      :rating(rating) => text.add(rating.label)
       :number(n) => text.add_int(n)
       :date(day) => text.add("{day}")
       :entered(passage) => text.add(one_line(passage))
@@ -27,25 +63,26 @@ pub fn printed(pieces: [Piece]) -> Text {
 pub fn one_line(text: Str) -> Text { printf.replace_control_chars(unicode.words(text).join(" ")) }
 
 pub fn summary(factory: Str, date: time.Date, verdicts: [Verdict]) -> List<Piece> {
-  var pieces: List<Piece> = [:own("Factory: "), :entered(factory)]
-  pieces += [:own("\nInspected: "), :date(date), :own("\nIssues: ")]
+  var pieces: List<Piece> = [:own(:factory), :entered(factory)]
+  pieces += [:own(:line), :own(:inspected), :date(date), :own(:line), :own(:issues)]
   for at, status in Status.all.reversed() {
-    if at > 0 { pieces.push(:own(", ")) }
+    if at > 0 { pieces.push(:own(:comma)) }
     count = verdicts.count(found => found.status == status)
-    pieces += [:number(count), :own(" "), :own(status.name)]
+    pieces += [:number(count), :own(:space), :status(status)]
   }
 
   overall = worst(verdicts.map(found => found.rating))
-  pieces + [:own("\nOverall rating: "), :own(overall.label), :own("\n")]
+  pieces + [:own(:line), :own(:overall_rating), :rating(overall), :own(:line)]
 }
 
 pub fn heading(id: Str, question: Str, found: Verdict) -> List<Piece> {
-  var pieces: List<Piece> = [:own("\n["), :entered(id), :own("] "), :entered(question)]
-  pieces += [:own("\n  Finding: "), :own(found.status.name)]
-  if found.scope is some(scope) { pieces += [:own(", "), :own(scope.name)] }
-  pieces + [:own("\n  Rating: "), :own(found.rating.label), :own("\n")]
+  var pieces: List<Piece> = [:own(:line), :own(:before_id), :entered(id), :own(:after_id)]
+  pieces += [:entered(question), :own(:line)]
+  pieces += [:own(:indent), :own(:finding), :status(found.status)]
+  if found.scope is some(scope) { pieces += [:own(:comma), :scope(scope)] }
+  pieces + [:own(:line), :own(:indent), :own(:rating), :rating(found.rating), :own(:line)]
 }
 
 pub fn share(count: Headcount) -> List<Piece> {
-  [:number(count.reporting), :own(" of "), :number(count.asked())]
+  [:number(count.reporting), :own(:of), :number(count.asked())]
 }
