@@ -70,17 +70,16 @@ It gets each question's finding and rating, but no evidence, notes or standards.
 A finding alone can still hint at who spoke (see [NOTES.md](NOTES.md)), so read it before sending.
 
 ## As a library
-The modules in src/, apart from main, do no input or output. Build a `Form` in code, or parse one:
+Add it to your project with `stet add DIR labor/findings`, where DIR is this folder. It does no input
+or output, and [findings.stet](findings.stet) lists what it offers. Build a `Form` in code, or parse
+one:
 
 ```stet
-import /src/factory_report { FactoryReport }
-import /src/form { Form }
-import /src/inspection { Inspection }
-import /src/inspector_report
+import labor/findings { FactoryReport, Form, Inspection, render_for_inspector }
 
 pub fn both_reports(source: [u8]) -> (Text, Text) {
   inspected = Inspection.of(Form.parse(source))
-  (inspector_report.render(inspected), FactoryReport.of(inspected).render())
+  (render_for_inspector(inspected), FactoryReport.of(inspected).render())
 }
 ```
 

@@ -34,4 +34,4 @@ pub data Entry {
 pub Form is Json
 
 // Unknown fields are refused, since a misspelled one would silently change a standard.
-pub fn Form.parse(source: [u8]) -> Form { json.decode_strict<Form>(source) }
+pub fn Form.parse(source: [u8]) -> Form fails json.Error { json.decode_strict<Form>(source) }

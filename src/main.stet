@@ -2,10 +2,7 @@
 import cli
 import io
 import system
-import ./factory_report { FactoryReport }
-import ./form { Form }
-import ./inspection { Inspection }
-import ./inspector_report
+import /findings { FactoryReport, Form, Inspection, render_for_inspector }
 
 // Weighs an inspection's evidence, and prints a report. Give - as FILE for standard input.
 type Command =
@@ -20,7 +17,7 @@ fn load(file: cli.FileOrDash) -> Inspection {
 
 fn write_report(command: Command) -> Text {
   match command {
-    :inspector(file) => inspector_report.render(load(file))
+    :inspector(file) => render_for_inspector(load(file))
     :factory(file) => FactoryReport.of(load(file)).render()
   }
 }

@@ -92,7 +92,7 @@ test "a damaged form is reported on or refused, without a panic" (position: u16,
   index = Int(position) % input.size
   if new_byte is some(byte) { input[index] = byte } else { input.truncate(index) }
   inspected = Inspection.of(Form.parse(input)) catch _ { return }
-  expect inspector_report.render(inspected).contains("Overall rating")
+  expect render_for_inspector(inspected).contains("Overall rating")
   protected = FactoryReport.of(inspected) catch _ { return }
   expect protected.render().contains("Overall rating")
 }

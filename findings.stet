@@ -1,0 +1,50 @@
+// Weighs documents, observations and worker interviews into labor inspection findings.
+//
+// Parse or build a Form, check it with `Inspection.of`, and then write either report.
+
+pub module
+
+import ./src/disclosure
+import ./src/evidence
+import ./src/factory_report
+import ./src/form
+import ./src/inspection
+import ./src/inspector_report
+import ./src/verdict
+
+// What the inspector enters.
+pub type Form = form.Form
+pub type Department = form.Department
+pub type Question = form.Question
+pub type Entry = form.Entry
+pub type GroupSize = form.GroupSize
+pub type Source = evidence.Source
+pub type Stance = evidence.Stance
+pub type Severity = verdict.Severity
+pub type Standard = verdict.Standard
+pub type EstablishedWhen = verdict.EstablishedWhen
+pub type WidespreadWhen = verdict.WidespreadWhen
+pub type Positive = verdict.Positive
+pub type Percent = verdict.Percent
+pub type SourceKinds = verdict.SourceKinds
+
+// The checked inspection, which identifies workers.
+pub type Inspection = inspection.Inspection
+pub type Problem = inspection.Problem
+pub type NameKind = inspection.NameKind
+pub type Issue = inspection.Issue
+pub type Evidence = evidence.Evidence
+pub type Verdict = verdict.Verdict
+pub type Status = verdict.Status
+pub type Scope = verdict.Scope
+pub type Rating = verdict.Rating
+
+pub fn render_for_inspector(inspected: Inspection) -> Text { inspector_report.render(inspected) }
+
+// What the factory may see.
+pub type FactoryReport = factory_report.FactoryReport
+pub type NamesInterviewee = factory_report.NamesInterviewee
+pub type Finding = factory_report.Finding
+pub type Breakdown = disclosure.Breakdown
+pub type Group = disclosure.Group
+pub type Headcount = evidence.Headcount
