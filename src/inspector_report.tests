@@ -1,4 +1,4 @@
-import ./samples { denies, exhibit, form_with, reports }
+import ./samples { denies, exhibit, form_with, interviews, reports }
 
 fn report_on(items: [Evidence]) -> Text { render(Inspection.of(form_with(items))) }
 
@@ -37,6 +37,38 @@ test "the inspector sees the standard, the conflicts and every item of evidence"
         violation   other document
 
     """
+}
+
+test "the inspector sees each department's count, however small" {
+  report = report_on(interviews(2, 3) + interviews(2, 1, "Cutting") + interviews(0, 1, "Boiler"))
+  expect report.contains("violation: 4 of 9\n  Kinds of source showing it: 1\n")
+  expect report.contains("Departments showing it: 2\n")
+  expect report.lines().filter(line => line.starts_with("  In ")) == [
+    "  In Boiler (0 of 1 reporting):",
+    "  In Cutting (2 of 3 reporting):",
+    "  In Sewing (2 of 5 reporting):",
+  ]
+}
+
+test "the inspector is told of each kind of source that disagrees" {
+  (source, name) = each(
+    (Source.observation, "observation"),
+    (Source.management_record, "management record"),
+    (Source.other_document, "other document"),
+  )
+  report = report_on([reports("W1"), exhibit(source, :compliance)])
+  expect report.lines().filter(line => line.contains("Conflict"))
+    == ["  Conflict: {name} shows compliance"]
+}
+
+test "the inspector is told which source suffices alone" {
+  var entered = form_with([reports("W1")])
+  (observation_suffices, admission_suffices) = (each(false, true), each(false, true))
+  entered.standard.established.observation_suffices = observation_suffices
+  entered.standard.established.admission_suffices = admission_suffices
+  report = render(Inspection.of(entered))
+  expect report.contains(", or an observation") == observation_suffices
+  expect report.contains(", or management's own records") == admission_suffices
 }
 
 test "an issue that nobody looked into is told apart from a clean one" {
