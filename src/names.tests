@@ -4,6 +4,10 @@ test "a name has one key, however it's typed" {
   expect key("សុខ\u{200b}ដារ៉ា") == key("សុខ ដារ៉ា")
 }
 
+test "an invisible character before an accent makes no second name" {
+  expect key("Sophe\u{200b}\u{301}a") == key("Sophéa")
+}
+
 test "different names have different keys" {
   expect key("W1") != key("W01")
   expect key("1.12") != key("11.2")
