@@ -8,6 +8,12 @@ test "an invisible character before an accent makes no second name" {
   expect key("Sophe\u{200b}\u{301}a") == key("Sophéa")
 }
 
+test "an invisible character changes no name, wherever it is" (name: Text, accent: Accent) {
+  chars = unicode.nfd("{name}e{char_at(accent)}").char_list()
+  hidden = chars.map(c => "{c}\u{200b}").join("")
+  expect key(hidden) == key(chars.map(c => "{c}").join(""))
+}
+
 test "different names have different keys" {
   expect key("W1") != key("W01")
   expect key("1.12") != key("11.2")
