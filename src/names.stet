@@ -24,11 +24,14 @@ fn kind_of(c: Char) -> CharKind {
 }
 
 pub fn key(name: Str) -> NameKey {
-  var words = "", previous = CharKind.separator
-  for c in khmer.respell(unicode.name_key(unicode.nfkc(name))).chars {
-    // Khmer keyboards type a zero-width space, which nobody can see in a name.
-    if unicode.is_default_ignorable(c) { continue }
+  // Khmer keyboards type a zero-width space, which nobody can see in a name.
+  var visible = ""
+  for c in name.chars {
+    if not unicode.is_default_ignorable(c) { visible.push_char(c) }
+  }
 
+  var words = "", previous = CharKind.separator
+  for c in khmer.respell(unicode.name_key(unicode.nfkc(visible))).chars {
     kind = kind_of(c)
     if kind != :separator {
       if kind != previous or kind == :standalone { words.push(' ') }
