@@ -2,10 +2,13 @@
 
 ## Open questions for the owner
 1. **Should a finding that rests on very few workers be kept from the factory altogether?** Today
-   the factory is told every issue's status, scope and rating. If management knows that only one
-   worker could have raised an issue, such as maternity pay, "suspected" points to her. If it knows
-   the standards, "widespread" can likewise imply evidence from a small department. No count is
-   shown in these cases, but an inspector should read the report before sending it.
+   the factory is told every issue's status, scope and rating, and these can give away an answer.
+   Say that ten workers in Sewing and one in the boiler room are asked, and three report a
+   violation. Under the example's standard the factory reads "3 of 11" with no rows, but it reads
+   "widespread" if the boiler worker was one of the three, and "isolated" if not. Likewise, if only
+   one worker could have raised an issue, such as maternity pay, "suspected" points to her. The
+   alternative is to withhold the scope, and the rating that follows from it, wherever a small
+   department was asked. Until then, an inspector should read the report before sending it.
 2. **What is a "group"?** We took the strict reading: the workers who reported a violation are a
    group, and so are those who didn't. So with a minimum of 5, neither "1 of 20" nor "20 of 20" is
    shown. The price is that a small inspection gives the factory few numbers.
@@ -15,7 +18,15 @@
 4. **Which rating scale is wanted?** The spec gives none. The one in README.md is ours.
 5. **Should a form be refused if two listed interviewees differ only in spacing?** Today they are
    two workers, since `Sok Ha` and `So Kha` may be. So one person who is listed as both `Sok Dara`
-   and `SokDara` could count twice. The search for identifiers treats them as the same.
+   and `SokDara` could count twice. The search for identifiers treats them as the same. All of this
+   goes for accents too, as in `Sophéa` and `Sophea`.
+6. **Should part of an identifier stop the factory's report?** Today only a whole one does. With
+   `Sok Dara` listed, "Dara" and "Dara Sok" get through, and with `W04` listed, so do "W4", "IDW04"
+   and "W01-W05". Searching for each part would refuse far more, since many Khmer names are also
+   common words.
+7. **Should a worker's own pay slip corroborate her word?** Today an interview and a document are
+   two kinds of source, so where the standard asks for two, one worker can supply both. The form
+   would have to say whose document it is.
 
 ## Rules that must always hold
 1. A worker counts once on an issue, however often they repeat it.
@@ -33,10 +44,9 @@
   `W-01`, `w01` and `W០១` are one worker, though `W1` is another.
 - Khmer spellings that look the same are one name: `ចិន្តា` and `ចិន្ដា`, a syllable's signs in any
   order or doubled, a vowel typed as its two halves, and `សុី` for `ស៊ី`.
-- A name needs a letter or a digit.
+- A name needs a letter or a digit. Invisible characters in it are ignored.
 - In the form, a space between Latin letters or between digits tells two names apart, so evidence
   from `SokDara` is refused if only `Sok Dara` is listed.
-- In the form, accents tell two names apart too.
 - The search for identifiers ignores all spacing, punctuation and accents, and errs toward refusing:
   `Isa` clashes with "Is a nurse on duty?", and `11` with question `1.1`. It doesn't look inside a
   longer number or Latin word, so `Dara` isn't found in "Darany". A capital after a small letter

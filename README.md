@@ -65,9 +65,11 @@ It gets each question's finding and rating, but no evidence, notes or standards.
 - Small departments are pooled, with the smallest other one if the pool is still too small. If any
   row then can't be shown, none is.
 - No report is written if a name or a question in it has an interviewee's identifier, however that
-  is spaced. Codes such as `W01` are best, since one such as `2` would clash with "over 2 hours".
+  is spaced, accented or keyed in Khmer. Codes such as `W01` are best, since one such as `2` would
+  clash with "over 2 hours", and part of a name isn't noticed.
 
-A finding alone can still hint at who spoke (see [NOTES.md](NOTES.md)), so read it before sending.
+A finding's status or scope can still show who spoke (see [NOTES.md](NOTES.md)), so read the report
+before sending it.
 
 ## As a library
 Add it to your project with `stet add DIR labor/findings`, where DIR is this folder. It does no input
@@ -102,8 +104,9 @@ Proved of weighing it:
 - Adding documents or observations that show compliance changes no status, scope or rating.
 - An issue's status, scope and rating are exactly those in "How it is weighed".
 - More evidence of a violation never lowers a status, a scope or a rating.
-- One worker alone can't establish a violation, unless the standard accepts one worker or one kind
-  of source. Nor can they make it widespread, unless it accepts one worker or one department.
+- One worker's word alone can't establish a violation, unless the standard accepts one worker or one
+  kind of source. Nor can it make one widespread, unless the standard accepts one worker or one
+  department. A document that the worker hands over counts as a second kind of source.
 
 Proved of the factory's version:
 - Its findings are the same as the inspector's, and none is left out.
@@ -113,15 +116,16 @@ Proved of the factory's version:
 Checked on every run, with a proof that the check is never skipped:
 - Each count of workers has at least the minimum on both sides. An issue's rows add up to its
   total, so subtraction leaves nobody over. Counts that fail this are withheld.
-- All the entered text that the factory's version prints is searched for every listed identifier,
-  and the report is refused exactly when the search finds one. The search itself is only tested,
-  and can't see a worker who is described in other words. The report's own words, its counts and
-  its date aren't searched.
+- Each entered text that the factory's version prints is searched, by itself, for every listed
+  identifier, and the report is refused exactly when the search finds one. The search itself is only
+  tested, and can't see a worker who is described in other words or by part of a name. The report's
+  own words, its counts and its date aren't searched.
 
 Only tested:
-- Parsing the JSON, matching spellings of a name, the refusals' wording and the exit codes.
-- Which departments are pooled, and that rows are shown when they may be. The factory's whole
-  report is compared with a plain model. That the choice of rows gives away nobody's answer is
-  tried for nine workers.
+- Parsing the JSON, which names are blank or match, the refusals' wording and the exit codes.
+- Which departments are pooled, and that counts are shown when they may be. The factory's whole
+  report is compared with a plain model. That the counts and the choice of rows give away nobody's
+  answer is tried for nine workers, on one question, and leaves out what the finding itself shows.
 - The printed text of both reports, with their summaries, and that identifiers and notes leave no
   trace in the factory's.
+- That another project can add the library, and gets the same reports as the command.
