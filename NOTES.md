@@ -42,8 +42,8 @@
 - A worker who both reports and denies a violation counts as reporting it. The inspector is told.
 - Names match whatever their case, extra spaces or digits, and punctuation counts as a space:
   `W-01`, `w01` and `W០១` are one worker, though `W1` is another.
-- Khmer spellings that look the same are one name: `ចិន្តា` and `ចិន្ដា`, a syllable's signs in any
-  order or doubled, a vowel typed as its two halves, and `សុី` for `ស៊ី`.
+- These Khmer spellings look the same, and are one name: `ចិន្តា` and `ចិន្ដា`, a syllable's
+  signs in any order or doubled, a vowel typed as its two halves, and `សុី` for `ស៊ី`.
 - A name needs a letter or a digit. Invisible characters in it are ignored.
 - In the form, a space between Latin letters or between digits tells two names apart, so evidence
   from `SokDara` is refused if only `Sok Dara` is listed.

@@ -72,9 +72,9 @@ A finding's status or scope can still show who spoke (see [NOTES.md](NOTES.md)),
 before sending it.
 
 ## As a library
-Add it to your project with `stet add DIR labor/findings`, where DIR is this folder. It does no input
-or output, and [findings.stet](findings.stet) lists what it offers. Build a `Form` in code, or parse
-one:
+Add it to your project with `stet add DIR labor/findings`, where DIR is this folder. It does no
+input or output, and [findings.stet](findings.stet) lists what it offers. Build a `Form` in code, or
+parse one:
 
 ```stet
 import labor/findings { FactoryReport, Form, Inspection, render_for_inspector }
