@@ -114,3 +114,30 @@ test "no two rows read alike, even if a department is named after one" {
     expect Set.of(labels.map(printed_label => names.key(printed_label))).size == labels.size
   }
 }
+
+// Workers W01 and up are dealt to the departments in turn. All answer, and those numbered report.
+fn survey(departments: [(Text, Int)], reporting: [Int]) -> Form {
+  var items = List<Evidence>()
+  for (name, size) in departments {
+    for _ in 0..size {
+      number = items.size + 1
+      id = "W{number.zero_pad(2)}"
+      items.push(if reporting.has(number) { reports(id, name) } else { denies(id, name) })
+    }
+  }
+
+  form_with(items)
+}
+
+const with_boiler: List<(Text, Int)> = [("Sewing", 10), ("Boiler", 1)]
+
+test "the scope doesn't show whether a department's only worker spoke" {
+  expect report_on(survey(with_boiler, [1, 2, 3, 11]))
+    == report_on(survey(with_boiler, [1, 2, 3, 4]))
+}
+
+test "the scope doesn't show that a whole department spoke" {
+  departments: List<(Text, Int)> = [("Sewing", 6), ("Cutting", 4), ("Boiler", 4)]
+  expect report_on(survey(departments, [1, 2, 3, 4, 5, 6]))
+    == report_on(survey(departments, [1, 2, 3, 4, 5, 7]))
+}
