@@ -250,3 +250,40 @@ test "every mix of department sizes is pooled as the model says" {
     0,
   )
 }
+
+data Worker { place: Place, seat: Seat }
+
+// Gives each of two workers all that the other said, which may be nothing.
+fn Topic.swapping(self, a: Worker, b: Worker) -> Topic {
+  facts = @all_facts().map(fact => {
+    speaker = Worker { place: fact.place, seat: fact.seat }
+    if fact.origin != :worker or (speaker != a and speaker != b) { return fact }
+
+    other = if speaker == a { b } else { a }
+    Fact { ..fact, place: other.place, seat: other.seat }
+  })
+
+  Topic { ..self, facts, crowds: none }
+}
+
+fn rows_in(report: FactoryReport) -> List<Text> {
+  report.render().lines().filter(line => line.starts_with("    ")).map(line => Text(line))
+}
+
+// This compares all that the library hands out, and so also what a later change adds to it.
+test "swapping two workers' answers changes nothing for the factory, unless it changes the rows" (
+  topic: Topic,
+  rules: Rules,
+  minimum: Minimum,
+  seat: Seat,
+) {
+  before = FactoryReport.of(Inspection.of(form_for([topic], rules, minimum, 0)))
+  for fact in topic.all_facts().filter(fact => fact.origin == :worker).first_items(3) {
+    for place in everywhere {
+      swapped =
+        topic.swapping(Worker { place: fact.place, seat: fact.seat }, Worker { place, seat })
+      after = FactoryReport.of(Inspection.of(form_for([swapped], rules, minimum, 0)))
+      if rows_in(after) == rows_in(before) { expect after == before }
+    }
+  }
+}
