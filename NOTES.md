@@ -1,30 +1,22 @@
 # Notes
 
 ## Open questions for the owner
-1. **Should a finding that rests on very few workers be kept from the factory altogether?** Today
-   the factory is told every issue's status, scope and rating, and these can give away an answer.
-   Say that ten workers in Sewing and one in the boiler room are asked, and three report a
-   violation. Under the example's standard the factory reads "3 of 11" with no rows, but it reads
-   "widespread" if the boiler worker was one of the three, and "isolated" if not. Likewise, if only
-   one worker could have raised an issue, such as maternity pay, "suspected" points to her. The
-   alternative is to withhold the scope, and the rating that follows from it, wherever a small
-   department was asked. Until then, an inspector should read the report before sending it.
-2. **What is a "group"?** We took the strict reading: the workers who reported a violation are a
+1. **What is a "group"?** We took the strict reading: the workers who reported a violation are a
    group, and so are those who didn't. So with a minimum of 5, neither "1 of 20" nor "20 of 20" is
    shown. The price is that a small inspection gives the factory few numbers.
-3. **Can management's records overturn a finding when other evidence backs them?** The spec only
+2. **Can management's records overturn a finding when other evidence backs them?** The spec only
    says that they can't alone. Today no document or observation of compliance lowers a finding,
    since a violation may be hidden on the day of the visit. The inspector sees the conflict.
-4. **Which rating scale is wanted?** The spec gives none. The one in README.md is ours.
-5. **Should a form be refused if two listed interviewees differ only in spacing?** Today they are
+3. **Which rating scale is wanted?** The spec gives none. The one in README.md is ours.
+4. **Should a form be refused if two listed interviewees differ only in spacing?** Today they are
    two workers, since `Sok Ha` and `So Kha` may be. So one person who is listed as both `Sok Dara`
    and `SokDara` could count twice. The search for identifiers treats them as the same. All of this
    goes for accents too, as in `Sophéa` and `Sophea`.
-6. **Should part of an identifier stop the factory's report?** Today only a whole one does. With
+5. **Should part of an identifier stop the factory's report?** Today only a whole one does. With
    `Sok Dara` listed, "Dara" and "Dara Sok" get through, and with `W04` listed, so do "W4", "IDW04"
    and "W01-W05". Searching for each part would refuse far more, since many Khmer names are also
    common words.
-7. **Should a worker's own pay slip corroborate her word?** Today an interview and a document are
+6. **Should a worker's own pay slip corroborate her word?** Today an interview and a document are
    two kinds of source, so where the standard asks for two, one worker can supply both. The form
    would have to say whose document it is.
 
@@ -36,7 +28,10 @@
 4. The factory's version never names an interviewee.
 5. The factory's version never counts a group of workers smaller than the minimum, and no such
    count can be had by subtracting an issue's numbers from each other.
-6. The factory is told the same status, scope and rating as the inspector.
+6. The factory is told the inspector's status. Any scope or rating that it's told is true of the
+   inspector's finding.
+7. Swapping two workers' answers to a question changes nothing in the factory's version, unless it
+   changes the printed rows.
 
 ## Other rules
 - A worker who both reports and denies a violation counts as reporting it. The inspector is told.

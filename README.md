@@ -58,8 +58,14 @@ A suspected issue is rated "follow up", and an unsupported one "no finding". The
 the worst of them all.
 
 ## What the factory sees
-It gets each question's finding and rating, but no evidence, notes or standards.
+It gets each question's status and a rating, but no evidence, notes or standards.
 
+- It is told "widespread" only if, under `standard.widespread`, workers agree, or observations and
+  documents alone show the violation in enough departments, or its own report has that many rows for
+  the question, counting the pooled one. Otherwise it is given no scope. It is never told "isolated".
+- With no scope, an established issue is rated "at least low" if it is minor, and "at least medium"
+  if it is serious. The overall rating is the worst that the factory is told. It begins with "at
+  least" if it would be worse were every issue with no scope widespread.
 - A count is shown only if those who reported a violation, and those who didn't, each number at
   least `minimum_group`.
 - Small departments are pooled, with the smallest other one if the pool is still too small. If any
@@ -68,8 +74,8 @@ It gets each question's finding and rating, but no evidence, notes or standards.
   is spaced, accented or keyed in Khmer. Codes such as `W01` are best, since one such as `2` would
   clash with "over 2 hours", and part of a name isn't noticed.
 
-A finding's status or scope can still show who spoke (see [NOTES.md](NOTES.md)), so read the report
-before sending it.
+The status is always told, and it can point to a worker who alone could have raised the issue, such
+as maternity pay. So read the report before sending it.
 
 ## As a library
 Add it to your project with `stet add DIR labor/findings`, where DIR is this folder. It does no
@@ -86,7 +92,7 @@ pub fn both_reports(source: [u8]) -> (Text, Text) {
 ```
 
 For a layout of your own, use each of `inspected.issues` and its `verdict()`, or a FactoryReport's
-`findings`.
+`findings` and `overall_rating()`, which hold no more of a scope or a rating than it prints.
 
 ## What is proved, and what isn't
 The proofs start from a parsed form, and end at the findings that are about to be printed. They
@@ -109,7 +115,7 @@ Proved of weighing it:
   department. A document that the worker hands over counts as a second kind of source.
 
 Proved of the factory's version:
-- Its findings are the same as the inspector's, and none is left out.
+- Each issue has the inspector's status, and none is left out.
 - A total counts the workers who answered that question. A department's row counts just those in
   that department, and the pooled row those in all the departments that have no row.
 

@@ -7,6 +7,7 @@ pub module
 import ./src/disclosure
 import ./src/evidence
 import ./src/factory_report
+import ./src/factory_verdict
 import ./src/form
 import ./src/inspection
 import ./src/inspector_report
@@ -45,6 +46,8 @@ pub fn render_for_inspector(inspected: Inspection) -> Text { inspector_report.re
 pub type FactoryReport = factory_report.FactoryReport
 pub type NamesInterviewee = factory_report.NamesInterviewee
 pub type Finding = factory_report.Finding
+pub type FactoryVerdict = factory_verdict.FactoryVerdict
+pub type StatedRating = verdict.StatedRating
 pub type Breakdown = disclosure.Breakdown
 pub type Group = disclosure.Group
 pub type Headcount = evidence.Headcount

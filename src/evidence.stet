@@ -95,7 +95,7 @@ pub fn count_workers(evidence: [Evidence]) -> Headcount {
   Headcount { reporting: reporting.size, not_reporting: not_reporting.size }
 }
 
-fn count_departments(evidence: [Evidence]) -> Size {
+pub fn count_departments(evidence: [Evidence]) -> Size {
   claim result == count_different(places(evidence))
 
   var departments = Set<Text>()

@@ -2,16 +2,17 @@
 import time
 import ./disclosure { Breakdown }
 import ./evidence { Headcount, source_shows }
+import ./factory_verdict { FactoryVerdict, overall }
 import ./form { GroupSize }
 import ./inspection { Inspection, Issue }
 import ./names
-import ./verdict { Verdict }
+import ./verdict { Scope, StatedRating }
 import ./wording { Piece, heading, printed, share, summary }
 
 pub data Finding {
   id: Text,
   question: Text,
-  verdict: Verdict,
+  verdict: FactoryVerdict,
   records_disagree: Bool,
   workers: Breakdown?,
 }
@@ -32,15 +33,18 @@ pub NamesInterviewee is Shown {
   }
 }
 
+fn row_count(workers: Breakdown?) -> Size { workers?.groups.size else 0 }
+
 fn Finding.of(issue: Issue, minimum: GroupSize) -> Finding {
-  found = issue.verdict()
+  workers = Breakdown.of(issue.evidence, minimum)
+  found = FactoryVerdict.of(issue, row_count(workers))
   Finding {
     id: issue.id,
     question: issue.question,
     verdict: found,
     records_disagree: found.status != :unsupported
       and source_shows(issue.evidence, :management_record, :compliance),
-    workers: Breakdown.of(issue.evidence, minimum),
+    workers,
   }
 }
 
@@ -103,12 +107,12 @@ fn draft(inspected: Inspection) -> FactoryReport {
 }
 
 pub fn FactoryReport.of(inspected: Inspection) -> FactoryReport fails NamesInterviewee {
-  // Every issue is there with the inspector's verdict, and is protected by the supplied minimum.
+  // Every issue is there with the inspector's status, and is protected by the supplied minimum.
   claim if succeeds {
     result.findings.size == inspected.issues.size and every at, finding in result.findings {
       finding.id == inspected.issues[at].id
         and finding.question == inspected.issues[at].question
-        and finding.verdict == inspected.issues[at].verdict()
+        and finding.verdict.status == inspected.issues[at].verdict().status
     }
   }
 
@@ -131,6 +135,10 @@ pub fn FactoryReport.of(inspected: Inspection) -> FactoryReport fails NamesInter
   report
 }
 
+pub fn FactoryReport.overall_rating(self) -> StatedRating {
+  overall(@findings.map(finding => finding.verdict.rating))
+}
+
 pub fn FactoryReport.render(self) -> Text {
   // Text that's added here, and not to `pieces`, would go unsearched.
   claim result == printed(@pieces())
@@ -141,14 +149,16 @@ pub fn FactoryReport.render(self) -> Text {
 fn FactoryReport.pieces(self) -> List<Piece> {
   var pieces: List<Piece> = [:own(:factory_title), :own(:minimum_opening), :number(@minimum_group)]
   pieces += [:own(:minimum_middle), :number(@minimum_group), :own(:minimum_closing)]
-  pieces += [:own(:no_count), :own(:line)]
-  pieces += summary(@factory, @date, @findings.map(finding => finding.verdict))
+  pieces += [:own(:no_count), :own(:no_scope), :own(:line)]
+  statuses = @findings.map(finding => finding.verdict.status)
+  pieces += summary(@factory, @date, statuses, @overall_rating())
   for finding in @findings { pieces += finding.pieces() }
   pieces
 }
 
 fn Finding.pieces(self) -> List<Piece> {
-  var pieces = heading(@id, @question, @verdict)
+  scope: Scope? = if @verdict.is_widespread { :widespread } else { none }
+  var pieces = heading(@id, @question, @verdict.status, scope, @verdict.rating)
   if @records_disagree { pieces += [:own(:indent), :own(:records_disagree)] }
 
   shown = @workers else return pieces

@@ -3,20 +3,23 @@ import ./evidence {
   Evidence, Source, Tally, by_department, count_workers, source_shows, workers_saying,
 }
 import ./inspection { Inspection, Issue }
-import ./verdict { EstablishedWhen, WidespreadWhen }
+import ./verdict { EstablishedWhen, Verdict, WidespreadWhen, worst }
 import ./wording { heading, one_line, printed, share, summary }
 
 pub fn render(inspected: Inspection) -> Text {
   verdicts = inspected.issues.map(issue => issue.verdict())
+  statuses = verdicts.map(found => found.status)
+  overall = worst(verdicts.map(found => found.rating))
   var report =
     "INSPECTOR'S REPORT\nConfidential: this identifies workers. Never give it to the factory.\n\n"
-  report += printed(summary(inspected.factory, inspected.date, verdicts))
+  report += printed(summary(inspected.factory, inspected.date, statuses, :exactly(overall)))
   for issue in inspected.issues { report += render_issue(issue) }
   report
 }
 
 fn render_issue(issue: Issue) -> Text {
-  var section = printed(heading(issue.id, issue.question, issue.verdict()))
+  Verdict { status, scope, rating } = issue.verdict()
+  var section = printed(heading(issue.id, issue.question, status, scope, :exactly(rating)))
   if issue.evidence.is_empty() { return section + "  No evidence was entered.\n" }
 
   tally = Tally.of(issue.evidence)

@@ -28,6 +28,7 @@ test "the factory's report on the example" with scenarios {
     FACTORY REPORT
     Workers are counted only where at least 3 reported a violation and 3 did not.
     Where there is no count, workers may or may not have been asked.
+    Where no scope is given, a violation may be isolated or widespread.
 
     Factory: Lotus Garment Co.
     Inspected: 2027-01-05
@@ -43,11 +44,11 @@ test "the factory's report on the example" with scenarios {
         All other departments: 4 of 7
 
     [exits] Are emergency exits unlocked?
-      Finding: established, isolated
+      Finding: established
       Rating: critical
 
     [union] Are union members treated equally?
-      Finding: suspected, isolated
+      Finding: suspected
       Rating: follow up
 
     [age] Are all workers of legal age?

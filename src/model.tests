@@ -68,8 +68,10 @@ test "verdicts match a plain model" (facts: List<Fact>, established: Bar, widesp
   }
 
   entered = Form { ..form_with(facts.map(fact => fact.evidence("W", ""))), standard }
-  found = FactoryReport.of(Inspection.of(entered)).findings[0].verdict
+  inspected = Inspection.of(entered)
+  found = inspected.issues[0].verdict()
   expect (found.status, found.scope) == model(facts, established, widespread)
+  expect FactoryReport.of(inspected).findings[0].verdict.status == found.status
 }
 
 fn factory_text(items: [Evidence]) -> Text {

@@ -136,7 +136,9 @@ fn Count.hides_everyone(self, minimum: Int) -> Bool {
   @reporting >= minimum and @asked - @reporting >= minimum
 }
 
-// Returns the words for the finding and for the rating.
+const ratings = [["low", "medium"], ["medium", "high"], ["critical", "critical"]]
+
+// Returns the inspector's words for the finding and for the rating.
 fn model_verdict(facts: [Fact], rules: Rules, severity: Severity) -> (Text, Text) {
   signs = facts.filter(fact => fact.shows == :violation)
   if signs.is_empty() { return ("unsupported", "no finding") }
@@ -154,8 +156,29 @@ fn model_verdict(facts: [Fact], rules: Rules, severity: Severity) -> (Text, Text
   scope = if is_widespread { "widespread" } else { "isolated" }
   if not is_established { return ("suspected, {scope}", "follow up") }
 
-  ratings = [["low", "medium"], ["medium", "high"], ["critical", "critical"]]
   ("established, {scope}", ratings[Int(severity)][Int(is_widespread)])
+}
+
+// The same for the factory, which is shown `rows` rows.
+fn model_told(facts: [Fact], rules: Rules, severity: Severity, rows: Int) -> (Text, Text) {
+  (finding, rating) = model_verdict(facts, rules, severity)
+  status = finding.cut(',').0
+  exhibits = facts.filter(fact => fact.origin != :worker and fact.shows == :violation)
+  if count(facts, everywhere).reaches(rules.widespread)
+      or Set.of(exhibits.map(fact => fact.place)).size >= rules.widespread.spread
+      or rows >= rules.widespread.spread {
+    return ("{status}, widespread", rating)
+  }
+
+  if status != "established" { return (status, rating) }
+
+  (status, ["at least low", "at least medium", "critical"][Int(severity)])
+}
+
+fn model_worst(given: [Text]) -> Text {
+  ["critical", "high", "medium", "low", "follow up"].first_where(
+    rating => given.any(found => found.trim_prefix("at least ") == rating)
+  ) else "no finding"
 }
 
 fn model_counts(facts: [Fact], minimum: Int) -> Text {
@@ -186,38 +209,46 @@ fn expect_model_report(topics: [Topic], rules: Rules, minimum: Minimum, seed: u6
   confidential = inspector_report.render(inspected)
 
   var sections = "", verdicts = List<(Text, Text)>()
+  var told = List<Text>(), if_all_widespread = List<Text>()
   for at, topic in topics {
     facts = topic.all_facts()
     (finding, rating) = model_verdict(facts, topic.rules else rules, topic.severity)
     verdicts.push((finding, rating))
-    heading = "\n[Q{at}] Safe?\n  Finding: {finding}\n  Rating: {rating}\n"
-    expect confidential.contains(heading)
+    expect confidential.contains("\n[Q{at}] Safe?\n  Finding: {finding}\n  Rating: {rating}\n")
 
-    sections += heading
+    counts = model_counts(facts, minimum)
+    rows = counts.lines().count(line => line.starts_with("    "))
+    (told_finding, told_rating) = model_told(facts, topic.rules else rules, topic.severity, rows)
+    told.push(told_rating)
+    is_established = finding.starts_with("established")
+    if_all_widespread.push(if is_established { ratings[Int(topic.severity)][1] } else { rating })
+
+    sections += "\n[Q{at}] Safe?\n  Finding: {told_finding}\n  Rating: {told_rating}\n"
     if finding != "unsupported"
         and facts.any(fact => fact.origin == :management and fact.shows == :compliance) {
       sections += "  Factory records that show compliance do not overturn this.\n"
     }
 
-    sections += model_counts(facts, minimum)
+    sections += counts
   }
 
   issues = ["established", "suspected", "unsupported"].map(
     status => "{verdicts.count(found => found.0.starts_with(status))} {status}"
   )
-  overall = ["critical", "high", "medium", "low", "follow up"].first_where(
-    rating => verdicts.any(found => found.1 == rating)
-  ) else "no finding"
-  summary = "Issues: {issues.join(", ")}\nOverall rating: {overall}\n"
-  expect confidential.contains(summary)
+  summary = "Issues: {issues.join(", ")}\nOverall rating: "
+  expect confidential.contains("{summary}{model_worst(verdicts.map(found => found.1))}\n")
+
+  hedge = if model_worst(if_all_widespread) == model_worst(told) { "" } else { "at least " }
   expect FactoryReport.of(inspected).render() == """
     FACTORY REPORT
     Workers are counted only where at least {minimum} reported a violation and {minimum} did not.
     Where there is no count, workers may or may not have been asked.
+    Where no scope is given, a violation may be isolated or widespread.
 
     Factory: Lotus
     Inspected: 2027-01-05
-    {summary}{sections}
+    {summary}{hedge}{model_worst(told)}
+    {sections}
     """
 }
 

@@ -40,6 +40,15 @@ pub table Rating | label: Str {
   critical       | "critical"
 }
 
+// A rating as a report gives it. Only the factory is ever told "at least".
+pub type StatedRating = exactly(Rating) | at_least(Rating)
+
+pub fn StatedRating.lowest(self) -> Rating {
+  match self {
+    :exactly(rating) | :at_least(rating) => rating
+  }
+}
+
 // An unsupported issue has no scope.
 pub data Verdict { status: Status, scope: Scope?, rating: Rating }
 
@@ -71,7 +80,7 @@ table rate_violation(severity: Severity, scope: Scope) -> Rating {
   :zero_tolerance | _           => :critical
 }
 
-fn judge(tally: Tally, standard: Standard, severity: Severity) -> Verdict {
+pub fn judge(tally: Tally, standard: Standard, severity: Severity) -> Verdict {
   if tally.source_kinds() == 0 {
     return Verdict { status: :unsupported, scope: none, rating: :no_finding }
   }

@@ -4,7 +4,7 @@ import time
 import unicode
 import ./disclosure { pool_label }
 import ./evidence { Headcount }
-import ./verdict { Rating, Scope, Status, Verdict, worst }
+import ./verdict { Scope, StatedRating, Status }
 
 pub table Phrase   | words: Str {
   factory_title    | "FACTORY REPORT\n"
@@ -12,6 +12,7 @@ pub table Phrase   | words: Str {
   minimum_middle   | " reported a violation and "
   minimum_closing  | " did not.\n"
   no_count         | "Where there is no count, workers may or may not have been asked.\n"
+  no_scope         | "Where no scope is given, a violation may be isolated or widespread.\n"
   factory          | "Factory: "
   inspected        | "Inspected: "
   issues           | "Issues: "
@@ -37,7 +38,7 @@ pub type Piece =
   | own(Phrase)
   | status(Status)
   | scope(Scope)
-  | rating(Rating)
+  | rating(StatedRating)
   | number(Int)
   | date(time.Date)
   | entered(Text)
@@ -49,7 +50,8 @@ pub fn printed(pieces: [Piece]) -> Text {
       :own(phrase) => text.add(phrase.words)
       :status(status) => text.add(status.name)
       :scope(scope) => text.add(scope.name)
-      :rating(rating) => text.add(rating.label)
+      :rating(:exactly(rating)) => text.add(rating.label)
+      :rating(:at_least(rating)) => text.add("at least {rating.label}")
       :number(n) => text.add_int(n)
       :date(day) => text.add("{day}")
       :entered(passage) => text.add(one_line(passage))
@@ -62,25 +64,35 @@ pub fn printed(pieces: [Piece]) -> Text {
 // Entered text can't add a line to a report, or send a command to the terminal.
 pub fn one_line(text: Str) -> Text { printf.replace_control_chars(unicode.words(text).join(" ")) }
 
-pub fn summary(factory: Str, date: time.Date, verdicts: [Verdict]) -> List<Piece> {
+pub fn summary(
+  factory: Str,
+  date: time.Date,
+  statuses: [Status],
+  overall: StatedRating,
+) -> List<Piece> {
   var pieces: List<Piece> = [:own(:factory), :entered(factory)]
   pieces += [:own(:line), :own(:inspected), :date(date), :own(:line), :own(:issues)]
   for at, status in Status.all.reversed() {
     if at > 0 { pieces.push(:own(:comma)) }
-    count = verdicts.count(found => found.status == status)
+    count = statuses.count(found => found == status)
     pieces += [:number(count), :own(:space), :status(status)]
   }
 
-  overall = worst(verdicts.map(found => found.rating))
   pieces + [:own(:line), :own(:overall_rating), :rating(overall), :own(:line)]
 }
 
-pub fn heading(id: Str, question: Str, found: Verdict) -> List<Piece> {
+pub fn heading(
+  id: Str,
+  question: Str,
+  status: Status,
+  scope: Scope?,
+  rating: StatedRating,
+) -> List<Piece> {
   var pieces: List<Piece> = [:own(:line), :own(:before_id), :entered(id), :own(:after_id)]
   pieces += [:entered(question), :own(:line)]
-  pieces += [:own(:indent), :own(:finding), :status(found.status)]
-  if found.scope is some(scope) { pieces += [:own(:comma), :scope(scope)] }
-  pieces + [:own(:line), :own(:indent), :own(:rating), :rating(found.rating), :own(:line)]
+  pieces += [:own(:indent), :own(:finding), :status(status)]
+  if scope is some(given) { pieces += [:own(:comma), :scope(given)] }
+  pieces + [:own(:line), :own(:indent), :own(:rating), :rating(rating), :own(:line)]
 }
 
 pub fn share(count: Headcount) -> List<Piece> {
