@@ -1,5 +1,6 @@
 import ./evidence { Evidence }
 import ./form { Form }
+import ./inspector_report
 import ./samples { denies, exhibit, form_with, interviews, reports }
 
 fn report_on(entered: Form) -> Text { FactoryReport.of(Inspection.of(entered)).render() }
@@ -140,4 +141,68 @@ test "the scope doesn't show that a whole department spoke" {
   departments: List<(Text, Int)> = [("Sewing", 6), ("Cutting", 4), ("Boiler", 4)]
   expect report_on(survey(departments, [1, 2, 3, 4, 5, 6]))
     == report_on(survey(departments, [1, 2, 3, 4, 5, 7]))
+}
+
+fn inspector_reads(entered: Form, finding: Str, rating: Str) -> Bool {
+  inspector_report.render(Inspection.of(entered))
+    .contains("  Finding: {finding}\n  Rating: {rating}\n")
+}
+
+// `counts` is all that follows the rating.
+fn factory_reads(entered: Form, finding: Str, rating: Str, counts: Str = "") -> Bool {
+  report_on(entered).ends_with(
+    "Overall rating: {rating}\n\n[pay] Is overtime paid?\n  Finding: {finding}\n  Rating: {rating}\n"
+      + counts
+  )
+}
+
+test "a scope that rests on who spoke is for the inspector alone" {
+  (spoke, kept_quiet) = (survey(with_boiler, [1, 2, 3, 11]), survey(with_boiler, [1, 2, 3, 4]))
+  expect inspector_reads(spoke, "established, widespread", "high")
+  expect inspector_reads(kept_quiet, "established, isolated", "medium")
+
+  counts = "  Workers reporting a violation: 4 of 11\n"
+  expect factory_reads(each(spoke, kept_quiet), "established", "at least medium", counts)
+}
+
+test "the factory is told widespread when enough workers agree" {
+  entered = survey(with_boiler, [1, 2, 3, 4, 5, 6])
+  counts = "  Workers reporting a violation: 6 of 11\n"
+  expect factory_reads(entered, "established, widespread", "high", counts)
+}
+
+test "the factory is told widespread when it's shown enough rows" {
+  departments: List<(Text, Int)> = [("Sewing", 10), ("Cutting", 10)]
+  even = survey(departments, [1, 2, 3, 11, 12, 13])
+  uneven = survey(departments, [1, 2, 3, 4, 11, 12])
+  expect inspector_reads(each(even, uneven), "established, widespread", "high")
+
+  total = "  Workers reporting a violation: 6 of 20\n"
+  rows = "    Cutting: 3 of 10\n    Sewing: 3 of 10\n"
+  expect factory_reads(even, "established, widespread", "high", total + rows)
+  expect factory_reads(uneven, "established", "at least medium", total)
+}
+
+test "the pooled row counts as one department, however many it holds" {
+  departments: List<(Text, Int)> = [("Sewing", 10), ("Cutting", 5), ("Boiler", 5)]
+  var entered = survey(departments, [1, 2, 3, 11, 12, 16])
+  counts = "  Workers reporting a violation: 6 of 20\n"
+    + "    Sewing: 3 of 10\n    All other departments: 3 of 10\n"
+  expect factory_reads(entered, "established, widespread", "high", counts)
+
+  entered.standard.widespread.departments = 3
+  expect inspector_reads(entered, "established, widespread", "high")
+  expect factory_reads(entered, "established", "at least medium", counts)
+}
+
+test "the factory is told widespread when observations and documents alone show it" {
+  seen = exhibit(:observation, :violation)
+  var documented = form_with([seen, exhibit(:other_document, :violation, "Cutting")])
+  var confided = form_with([seen, reports("W01", "Cutting")])
+  documented.questions[0].severity = :minor
+  confided.questions[0].severity = :minor
+
+  expect inspector_reads(each(documented, confided), "established, widespread", "medium")
+  expect factory_reads(documented, "established, widespread", "medium")
+  expect factory_reads(confided, "established", "at least low")
 }
