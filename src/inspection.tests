@@ -82,3 +82,23 @@ test "each question is weighed on its own evidence, by its own standard if it ha
   statuses = Inspection.of(entered).issues.map(issue => issue.verdict().status)
   expect statuses == [:suspected, :established, :unsupported]
 }
+
+// Lists two interviewees, and returns the message if the form is refused.
+fn refusal_of(first: Str, second: Str, department: Str = "Cutting") -> Text? {
+  _ = Inspection.of(form_with([reports(first), reports(second, department)])) catch e {
+    return "{e}"
+  }
+
+  none
+}
+
+fn is_refused_with_both(first: Str, second: Str, department: Str = "Cutting") -> Bool {
+  refusal_of(first, second, department) is some(message)
+    and message.contains("'{first}'")
+    and message.contains("'{second}'")
+}
+
+test "a worker can't be listed again with other spacing or accents" {
+  (first, second) = each(("Sok Dara", "SokDara"), ("Sophéa", "Sophea"))
+  expect is_refused_with_both(first, second, each("Sewing", "Cutting"))
+}
