@@ -8,15 +8,11 @@
    says that they can't alone. Today no document or observation of compliance lowers a finding,
    since a violation may be hidden on the day of the visit. The inspector sees the conflict.
 3. **Which rating scale is wanted?** The spec gives none. The one in README.md is ours.
-4. **Should a form be refused if two listed interviewees differ only in spacing?** Today they are
-   two workers, since `Sok Ha` and `So Kha` may be. So one person who is listed as both `Sok Dara`
-   and `SokDara` could count twice. The search for identifiers treats them as the same. All of this
-   goes for accents too, as in `Sophéa` and `Sophea`.
-5. **Should part of an identifier stop the factory's report?** Today only a whole one does. With
+4. **Should part of an identifier stop the factory's report?** Today only a whole one does. With
    `Sok Dara` listed, "Dara" and "Dara Sok" get through, and with `W04` listed, so do "W4", "IDW04"
    and "W01-W05". Searching for each part would refuse far more, since many Khmer names are also
    common words.
-6. **Should a worker's own pay slip corroborate her word?** Today an interview and a document are
+5. **Should a worker's own pay slip corroborate her word?** Today an interview and a document are
    two kinds of source, so where the standard asks for two, one worker can supply both. The form
    would have to say whose document it is.
 
@@ -40,8 +36,10 @@
 - These Khmer spellings look the same, and are one name: `ចិន្តា` and `ចិន្ដា`, a syllable's
   signs in any order or doubled, a vowel typed as its two halves, and `សុី` for `ស៊ី`.
 - A name needs a letter or a digit. Invisible characters in it are ignored.
-- In the form, a space between Latin letters or between digits tells two names apart, so evidence
+- Evidence has to part and accent a name's Latin words and numbers as the list does, so evidence
   from `SokDara` is refused if only `Sok Dara` is listed.
+- Among listed interviewees, a stroke or a ligature counts as an accent: `Đào` clashes with `Dao`,
+  and `Læ` with `Lae`. Departments and questions may differ by just a space or an accent.
 - The search for identifiers ignores all spacing, punctuation and accents, and errs toward refusing:
   `Isa` clashes with "Is a nurse on duty?", and `11` with question `1.1`. It doesn't look inside a
   longer number or Latin word, so `Dara` isn't found in "Darany". A capital after a small letter

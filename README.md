@@ -36,6 +36,11 @@ Start from [examples/lotus.json](examples/lotus.json). Text may be in Khmer or E
 A source is `{"interview": "W01"}`, `"observation"`, `"management_record"` or `"other_document"`.
 An interview needs no department.
 
+A form is refused if two listed interviewees, in any departments, differ only in the spaces or
+punctuation between letters, or in the accents on Latin letters, such as `Sok Dara` and `SokDara`.
+If they really are two people, add a number to one. `L1-12` and `L11-2` are different workers, and so
+are Khmer names that differ by a vowel sign.
+
 ## How it is weighed
 Workers *agree* when at least `workers` different people report the violation, and they are at
 least `percent` of those who answered that question.
@@ -99,8 +104,8 @@ The proofs start from a parsed form, and end at the findings that are about to b
 cover calls that return, and take on trust which spellings of a name match.
 
 Proved of reading a form:
-- It is accepted exactly when no listed name is blank or repeated, and each entry's question,
-  interviewee and department are listed and go together.
+- It is accepted exactly when no listed name is blank or repeated, no two interviewees are spelled
+  alike, and each entry's question, interviewee and department are listed and go together.
 - Each question's issue has its severity, its standard and exactly the entries on it, each under
   the worker and department that the form lists.
 
@@ -128,7 +133,7 @@ Checked on every run, with a proof that the check is never skipped:
   own words, its counts and its date aren't searched.
 
 Only tested:
-- Parsing the JSON, which names are blank or match, the refusals' wording and the exit codes.
+- Parsing the JSON, which names are blank, match or are alike, the refusals' wording and the exit codes.
 - Which departments are pooled, and that counts are shown when they may be. The factory's whole
   report is compared with a plain model. That the counts and the choice of rows give away nobody's
   answer is tried for nine workers, on one question, and leaves out what the finding itself shows.

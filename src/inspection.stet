@@ -2,10 +2,10 @@
 import time
 import ./evidence { Evidence }
 import ./form { Department, Entry, Form, GroupSize }
-import ./names { NameKey }
+import ./names { Likeness, NameKey }
 import ./reading {
-  are_issues_of, are_readings_of, belongs_to, has_good_roster, is_good_list, is_valid, entries_on,
-  is_about, is_reading_of, is_unambiguous, same_name,
+  are_issues_of, are_readings_of, belongs_to, has_good_roster, has_no_look_alikes, is_good_list,
+  is_valid, entries_on, is_about, is_reading_of, is_unambiguous, same_name,
 }
 import ./verdict { Severity, Standard, Verdict, weigh }
 
@@ -39,6 +39,7 @@ pub type NameKind = question | department | interviewee
 pub type Problem =
   | blank_name(NameKind)
   | listed_twice(kind: NameKind, name: Text)
+  | spelled_twice(first: Text, second: Text)  // two spellings that may be one interviewee
   | not_listed(entry: Int, kind: NameKind, name: Text)
   | no_department(entry: Int)
   | wrong_department(entry: Int, worker: Text, listed: Text)
@@ -48,6 +49,8 @@ pub Problem is Shown {
     match self {
       :blank_name(kind) => "each {kind} needs a name with a letter or a digit"
       :listed_twice(kind, name) => "{kind} '{name}' is listed twice"
+      :spelled_twice(first, second) => "interviewee '{second}' is listed twice, also as '{first}': "
+        + "if they are two people, add a number to one"
       :not_listed(entry, kind, name) => "evidence[{entry}]: {kind} '{name}' isn't listed"
       :no_department(entry) => "evidence[{entry}]: a document or an observation needs a department"
       :wrong_department(entry, worker, listed) =>
@@ -69,6 +72,12 @@ fn Directory.add(edit self, name: Str, take item: T) {
 // An unlisted name is refused, because a mistyped identifier would count as a second worker.
 fn Directory.find(self, name: Str, entry: Int) -> edit T fails Problem {
   @items.get(names.key(name)) else fail Problem.not_listed(entry, @kind, name)
+}
+
+// Look-alikes are refused and not merged, since they may be two people.
+fn add_spelling(edit spellings: Map<Likeness, Text>, id: Text) {
+  first = spellings.get_or_insert(names.likeness(id), id)
+  if first != id { fail Problem.spelled_twice(first, id) }
 }
 
 data Worker { id: Text, department: Text }
@@ -104,11 +113,13 @@ spec fn Roster.lists(self, listed: [Department]) -> Bool {
 }
 
 fn Roster.of(entered: Form) -> Roster {
-  claim succeeds == has_good_roster(entered.departments)
+  claim succeeds
+    == (has_good_roster(entered.departments) and has_no_look_alikes(entered.departments))
   claim if succeeds { result.lists(entered.departments) }
 
   var departments = Directory<Text> { kind: :department }
   var workers = Directory<Worker> { kind: :interviewee }
+  var spellings = Map<Likeness, Text>()
   for at, department in entered.departments {
     invariant has_good_roster(entered.departments[..at])
     invariant has_only_names_of(departments.items, entered.departments[..at])
@@ -142,6 +153,7 @@ fn Roster.of(entered: Form) -> Roster {
 
       invariant has_workers(workers.items, department.interviewees[..n], department.name)
 
+      add_spelling(edit spellings, id)
       workers.add(id, Worker { id, department: department.name })
     }
   }

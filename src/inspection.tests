@@ -42,7 +42,8 @@ fn with_department(name: Str, interviewee: Str) -> Inspection {
 }
 
 test "a name is listed once, and isn't blank" {
-  expect with_department("Dye", "w 1") fails :listed_twice(:interviewee, "w 1")
+  expect with_department("Dye", "W1") fails :listed_twice(:interviewee, "W1")
+  expect with_department("Dye", "w 1") fails :spelled_twice("W1", "w 1")
   expect with_department("sewing", "W2") fails :listed_twice(:department, "sewing")
   expect with_department("Dye", " ") fails :blank_name(:interviewee)
 
@@ -58,7 +59,7 @@ test "a stray accent or vowel sign isn't a name" {
 test "a Khmer name that's typed with other keys isn't a second worker" {
   (chenda, look_alike) = ("ចិន\u{17d2}\u{178f}\u{17b6}", "ចិន\u{17d2}\u{178a}\u{17b6}")
   var entered = form_with([reports(chenda), reports(look_alike)])
-  expect Inspection.of(entered) fails :listed_twice(:interviewee, _)
+  expect Inspection.of(entered) fails :spelled_twice(chenda, look_alike)
 
   entered.departments = form_with([reports(chenda)]).departments
   expect Inspection.of(entered).issues[0].evidence == [reports(chenda), reports(chenda)]
@@ -67,6 +68,9 @@ test "a Khmer name that's typed with other keys isn't a second worker" {
 test "a refusal says what to mend" {
   expect "{Problem.blank_name(:question)}" == "each question needs a name with a letter or a digit"
   expect "{Problem.listed_twice(:interviewee, "w 1")}" == "interviewee 'w 1' is listed twice"
+  expect "{Problem.spelled_twice("Sok Dara", "SokDara")}"
+    == "interviewee 'SokDara' is listed twice, also as 'Sok Dara': "
+      + "if they are two people, add a number to one"
   expect "{Problem.no_department(4)}"
     == "evidence[4]: a document or an observation needs a department"
   expect "{Problem.wrong_department(4, "W1", "Sewing")}"
@@ -83,22 +87,20 @@ test "each question is weighed on its own evidence, by its own standard if it ha
   expect statuses == [:suspected, :established, :unsupported]
 }
 
-// Lists two interviewees, and returns the message if the form is refused.
-fn refusal_of(first: Str, second: Str, department: Str = "Cutting") -> Text? {
-  _ = Inspection.of(form_with([reports(first), reports(second, department)])) catch e {
-    return "{e}"
-  }
-
-  none
-}
-
-fn is_refused_with_both(first: Str, second: Str, department: Str = "Cutting") -> Bool {
-  refusal_of(first, second, department) is some(message)
-    and message.contains("'{first}'")
-    and message.contains("'{second}'")
-}
-
 test "a worker can't be listed again with other spacing or accents" {
   (first, second) = each(("Sok Dara", "SokDara"), ("Sophéa", "Sophea"))
-  expect is_refused_with_both(first, second, each("Sewing", "Cutting"))
+  entered = form_with([reports(first, "Cutting"), reports(second, each("Cutting", "Sewing"))])
+  expect Inspection.of(entered) fails :spelled_twice(first, second)
+}
+
+test "other numbers, vowel signs and orders of words are other workers" {
+  listed = ["L1-12", "L11-2", "សុខា", "សុខី", "Sok Dara", "Dara Sok"]
+  inspected = Inspection.of(form_with(listed.map(id => reports(id))))
+  expect evidence.count_workers(inspected.issues[0].evidence).reporting == 6
+}
+
+test "evidence still has to space and accent a name as it's listed" {
+  var entered = form_with([reports("Sok Dara")])
+  entered.evidence.push(entry_from(:interview(each("SokDara", "Sok Dará"))))
+  expect Inspection.of(entered) fails :not_listed(1, :interviewee, _)
 }

@@ -77,6 +77,13 @@ test "a mistake in the form is refused, with its place" with scenarios {
   })
 }
 
+test "two spellings of a worker stop both reports, and both are in the message" with scenarios {
+  with_tool(() => {
+    message = refusal(each("inspector", "factory"), `["W15"]`, `["W15", "Sophéa", "Sophea"]`)
+    expect message.contains("'Sophéa'") and message.contains("'Sophea'")
+  })
+}
+
 test "a missing file and lost output each have an exit code" with scenarios {
   with_tool(() => {
     expect run_command("inspector x")

@@ -49,6 +49,30 @@ pub fn is_blank(name: NameKey) -> Bool {
   not Text(name).chars.any(c => unicode.is_letter(c) or unicode.is_digit(c))
 }
 
+// A name's key without the gaps between its letters, or the accents on its Latin ones. "Sok Dara"
+// and "SokDará" have the same likeness. Numbers stay apart, so "L1-12" and "L11-2" don't.
+pub type Likeness = distinct Text
+
+// A key has one of these where an accent couldn't be joined to a letter.
+fn is_loose_accent(c: Char) -> Bool {
+  c is '\u{300}'..='\u{36f}' | '\u{1ab0}'..='\u{1aff}' | '\u{1dc0}'..='\u{1dff}'
+}
+
+pub fn likeness(name: Str) -> Likeness {
+  var plain = ""
+  for word in Text(key(name)).words() {
+    if word.chars.all(unicode.is_digit) {
+      plain += " {word} "
+    } else if word.chars.all(c => kind_of(c) == :latin_letter) {
+      plain += text_search.fold(unicode.nfd(word))
+    } else if not word.chars.all(is_loose_accent) {
+      plain += word
+    }
+  }
+
+  Likeness(plain)
+}
+
 // A name's letters and digits, run together without accents. "Sok Dara" and "SokDará" both have
 // "sokdara".
 pub type Letters = distinct Text

@@ -93,9 +93,23 @@ pub spec fn has_good_roster(departments: [Department]) -> Bool {
     }
 }
 
+// No two interviewees are spelled so much alike that they may be one person.
+pub spec fn has_no_look_alikes(departments: [Department]) -> Bool {
+  every a in departments {
+    every b in departments {
+      every x in a.interviewees {
+        every y in b.interviewees {
+          if names.likeness(x) == names.likeness(y) { x == y }
+        }
+      }
+    }
+  }
+}
+
 // A form is valid if it lists each name once, and every entry goes with names that it lists.
 pub spec fn is_valid(entered: Form) -> Bool {
   has_good_roster(entered.departments)
+    and has_no_look_alikes(entered.departments)
     and is_good_list(entered.questions.map(question => question.id))
     and every entry in entered.evidence {
       (any question in entered.questions { same_name(entry.question, question.id) })
