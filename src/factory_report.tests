@@ -206,3 +206,17 @@ test "the factory is told widespread when observations and documents alone show 
   expect factory_reads(documented, "established, widespread", "medium")
   expect factory_reads(confided, "established", "at least low")
 }
+
+test "an identifier's words in reverse order stop the report" {
+  (worker, question) = each(("Sok Dara", "Was Dara Sok paid?"), ("សុខ ដារ៉ា", "តើដារ៉ា សុខបានទេ?"))
+  var entered = form_with([reports(worker)])
+  entered.questions[0].text = question
+  expect inspector_report.render(Inspection.of(entered)).contains(question)
+  expect report_on(entered) fails NamesInterviewee { worker, passage: question }
+}
+
+test "part of a name doesn't stop the report" {
+  var entered = form_with([reports("Sok Dara")])
+  entered.questions[0].text = "Was Dara paid?"
+  expect report_on(entered).contains("Was Dara paid?")
+}
