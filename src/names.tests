@@ -89,17 +89,42 @@ fn typed(phrase: Phrase) -> Text {
 
 fn run_together(words: [(Word, Gap)]) -> Text { words.map(((word, _)) => word.spelling).join("") }
 
+// Joins a name's words from last to first, where only these gaps end a word.
+fn backwards(name: Phrase, spaces: [Gap]) -> Text {
+  var reversed = "", open = ""
+  for (word, gap) in name {
+    open += word.spelling
+    if spaces.has(gap) { reversed = replace(edit open, "") + reversed }
+  }
+
+  open + reversed
+}
+
 test "the search agrees with trying every run of words" (text: Phrase, name: Phrase) {
+  orders = [
+    run_together(name),
+    backwards(name, [:space, :line]),
+    backwards(name, [:space, :line, :unseen]),
+  ]
+
   var is_there = false
   for start in 0..text.size {
     for end in start + 1..=text.size {
       run = run_together(text[start..end])
       expect finds(typed(text), run)
-      if run == run_together(name) { is_there = true }
+      if orders.has(run) { is_there = true }
     }
   }
 
   expect finds(typed(text), typed(name)) == is_there
+}
+
+test "any name is found with its words reversed, however they're then spaced" (parts: List<Text>) {
+  words = parts.flat_map(part => unicode.words(part).map(word => Text(word)))
+  name = words.join(each(" ", "  ", "\u{a0}"))
+  if not is_blank(key(name)) {
+    expect finds("Was {words.reversed().join(each(" ", ", "))} paid?", name)
+  }
 }
 
 test "any name is found between any two texts" (before: Text, name: Text, after: Text) {
