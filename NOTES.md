@@ -8,11 +8,7 @@
    says that they can't alone. Today no document or observation of compliance lowers a finding,
    since a violation may be hidden on the day of the visit. The inspector sees the conflict.
 3. **Which rating scale is wanted?** The spec gives none. The one in README.md is ours.
-4. **Should part of an identifier stop the factory's report?** Today only a whole one does. With
-   `Sok Dara` listed, "Dara" and "Dara Sok" get through, and with `W04` listed, so do "W4", "IDW04"
-   and "W01-W05". Searching for each part would refuse far more, since many Khmer names are also
-   common words.
-5. **Should a worker's own pay slip corroborate her word?** Today an interview and a document are
+4. **Should a worker's own pay slip corroborate her word?** Today an interview and a document are
    two kinds of source, so where the standard asks for two, one worker can supply both. The form
    would have to say whose document it is.
 
@@ -44,6 +40,7 @@
   `Isa` clashes with "Is a nurse on duty?", and `11` with question `1.1`. It doesn't look inside a
   longer number or Latin word, so `Dara` isn't found in "Darany". A capital after a small letter
   starts a new word, and another script's digits start a new number.
+- An identifier is reversed at its spaces, zero-width ones too, but not at a hyphen.
 - An unknown field, a name that's listed twice, or evidence with an unlisted name is refused.
 - A worker belongs to one department, and an interview counts toward that department.
 - A document that covers several departments has to be entered once for each.

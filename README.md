@@ -76,8 +76,9 @@ It gets each question's status and a rating, but no evidence, notes or standards
 - Small departments are pooled, with the smallest other one if the pool is still too small. If any
   row then can't be shown, none is.
 - No report is written if a name or a question in it has an interviewee's identifier, however that
-  is spaced, accented or keyed in Khmer. Codes such as `W01` are best, since one such as `2` would
-  clash with "over 2 hours", and part of a name isn't noticed.
+  is spaced, accented or keyed in Khmer. If an identifier has spaces between its words, they are
+  searched for in reverse order too. Codes such as `W01` are best, since one such as `2` would clash
+  with "over 2 hours", and part of a name isn't noticed.
 
 The status is always told, and it can point to a worker who alone could have raised the issue, such
 as maternity pay. So read the report before sending it.

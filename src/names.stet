@@ -73,11 +73,23 @@ pub fn likeness(name: Str) -> Likeness {
   Likeness(plain)
 }
 
-// A name's letters and digits, run together without accents. "Sok Dara" and "SokDará" both have
-// "sokdara".
-pub type Letters = distinct Text
+// A name's letters and digits, run together without accents, in each order that it may be written.
+// "Sok Dará" has "sokdara" and "darasok".
+pub type Letters { orders: List<Text> }
 
-pub fn letters_of(name: Str) -> Letters { Letters(Searchable.of(name).letters) }
+pub fn letters_of(name: Str) -> Letters {
+  var orders: List<Text> = [Searchable.of(name).letters]
+
+  // Khmer keyboards part words with a zero-width space, but one may also have strayed into a word.
+  for spaced in [Text(name), name.replace("\u{200b}", " ")] {
+    words = unicode.words(spaced)
+    if words.size > 1 {
+      orders.push_unique(Searchable.of(words.reversed().join(" ")).letters)
+    }
+  }
+
+  Letters { orders }
+}
 
 // A text that's ready to be searched. `edges` has each place in `letters` where a word begins or
 // ends.
@@ -119,11 +131,11 @@ pub fn Searchable.of(text: Str) -> Searchable {
   Searchable { letters, edges }
 }
 
-// True if some of the text's words in a row spell the name, however either of them is spaced. Part
-// of a longer number or Latin word doesn't count.
-pub fn Searchable.mentions(self, name: Letters) -> Bool {
-  wanted = Text(name)
+pub fn Searchable.mentions(self, name: Letters) -> Bool { name.orders.any(order => @spells(order)) }
 
+// True if some of the text's words in a row have just these letters, however they are spaced. Part
+// of a longer number or Latin word doesn't count.
+fn Searchable.spells(self, wanted: Str) -> Bool {
   // The first test only saves time, since most names are nowhere in the text.
   @letters.contains(wanted)
     and @edges.any(at => @edges.has(at + wanted.size) and @letters.bytes[at..].starts_with(wanted))

@@ -43,6 +43,13 @@ test "an invisible character parts a name from the next word" {
   expect finds("Was{gap}W1{gap}2 days late?", "W1")
 }
 
+test "a name is reversed at its spaces, seen or not, and nowhere else" {
+  expect finds("តើដារ៉ាសុខបានទេ", each("សុខ\u{200b}ដារ៉ា", "សុខ ដា\u{200b}រ៉ា"))
+  expect finds("Was Dara-Ny Sok paid?", "Sok Dara-Ny")
+  expect not finds("Was Dara Sok paid?", each("Sok-Dara", "SokDara"))
+  expect not finds("Were 12 workers on L1 paid?", "L1-12") and not finds("01 W", "W01")
+}
+
 test "part of a longer word or number isn't a mention" {
   expect not finds(each("W12", "Law 1", ""), "W1")
   expect not finds(each("Sok Darany", "Visok Dara", "Sok and Dara"), "Sok Dara")
