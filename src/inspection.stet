@@ -103,6 +103,14 @@ spec fn has_workers(found: Map<NameKey, Worker>, ids: [Text], department: Text) 
   every id in ids { found.get(names.key(id)) == Worker { id, department } }
 }
 
+spec fn has_spellings(found: Map<Likeness, Text>, ids: [Text]) -> Bool {
+  every id in ids { found.get(names.likeness(id)) == id }
+}
+
+spec fn is_interviewee(id: Text, listed: [Department]) -> Bool {
+  any department in listed { department.interviewees.has(id) }
+}
+
 spec fn Roster.lists(self, listed: [Department]) -> Bool {
   has_only_names_of(@departments.items, listed)
     and has_only_workers_of(@workers.items, listed)
@@ -132,6 +140,14 @@ fn Roster.of(entered: Form) -> Roster {
       has_workers(workers.items, done.interviewees, done.name)
     }
 
+    invariant every done in entered.departments[..at] {
+      has_spellings(spellings, done.interviewees)
+    }
+
+    invariant every likeness, id in spellings {
+      likeness == names.likeness(id) and is_interviewee(id, entered.departments)
+    }
+
     departments.add(department.name, department.name)
     for n, id in department.interviewees {
       invariant is_good_list(department.interviewees[..n])
@@ -152,6 +168,14 @@ fn Roster.of(entered: Form) -> Roster {
       }
 
       invariant has_workers(workers.items, department.interviewees[..n], department.name)
+      invariant every done in entered.departments[..at] {
+        has_spellings(spellings, done.interviewees)
+      }
+
+      invariant has_spellings(spellings, department.interviewees[..n])
+      invariant every likeness, first in spellings {
+        likeness == names.likeness(first) and is_interviewee(first, entered.departments)
+      }
 
       add_spelling(edit spellings, id)
       workers.add(id, Worker { id, department: department.name })
