@@ -37,6 +37,14 @@ pub proof fn more_names_count_more(part: [Text], whole: [Text]) {
   pigeonhole(without_repeats(part), name => name, without_repeats(whole))
 }
 
+pub proof fn one_of_each_counts(part: [Text], whole: [Text]) {
+  require part.all_distinct(name => name), every name in part { whole.has(name) }
+
+  claim part.size <= count_different(whole)
+
+  pigeonhole(part, name => name, without_repeats(whole))
+}
+
 pub proof fn one_name_counts_once(names: [Text], only: Text) {
   require every name in names { name == only }
 

@@ -2,9 +2,9 @@
 //
 // Assume that management knows who was interviewed. Then "1 of 20" starts a hunt, "20 of 20" gives
 // away each answer, and a total less the departments shown gives away the one that was left out.
-import ./counting { same_names_same_count }
+import ./counting { count_different, one_of_each_counts, same_names_same_count }
 import ./evidence {
-  Evidence, Headcount, by_department, count_workers, deniers, is_count_of, speakers,
+  Evidence, Headcount, by_department, count_workers, deniers, is_count_of, places, speakers,
 }
 import ./form { GroupSize }
 import ./names
@@ -73,6 +73,31 @@ pub spec fn Breakdown.is_true_to(self, items: [Evidence]) -> Bool {
         none => is_count_of(group.workers, evidence_outside(items, @groups))
       }
     }
+}
+
+// A department that shows the violation, among those that the group counts.
+spec fn place_of(group: Group, groups: [Group], items: [Evidence]) -> Text {
+  there = match group.department {
+    some(name) => evidence_in(items, name)
+    none => evidence_outside(items, groups)
+  }
+
+  places(there).first() else ""
+}
+
+pub proof fn each_row_shows_a_department(shown: Breakdown, items: [Evidence]) {
+  require shown.is_true_to(items)
+
+  claim shown.groups.size <= count_different(places(items))
+
+  prove every group in shown.groups {
+    places(items).has(place_of(group, shown.groups, items)) and match group.department {
+      some(name) => place_of(group, shown.groups, items) == name
+      none => not is_named(shown.groups, place_of(group, shown.groups, items))
+    }
+  }
+
+  one_of_each_counts(shown.groups.map(group => place_of(group, shown.groups, items)), places(items))
 }
 
 spec fn are_departments(groups: [Group], items: [Evidence]) -> Bool {

@@ -1,12 +1,12 @@
 // The protected report for management. Its types have no place for evidence, notes or identifiers.
 import time
-import ./disclosure { Breakdown }
+import ./disclosure { Breakdown, each_row_shows_a_department }
 import ./evidence { Headcount, source_shows }
-import ./factory_verdict { FactoryVerdict, overall }
+import ./factory_verdict { FactoryVerdict, is_true_of, overall }
 import ./form { GroupSize }
 import ./inspection { Inspection, Issue }
 import ./names
-import ./verdict { Scope, StatedRating }
+import ./verdict { Scope, StatedRating, worst }
 import ./wording { Piece, heading, printed, share, summary }
 
 pub data Finding {
@@ -36,7 +36,10 @@ pub NamesInterviewee is Shown {
 fn row_count(workers: Breakdown?) -> Size { workers?.groups.size else 0 }
 
 fn Finding.of(issue: Issue, minimum: GroupSize) -> Finding {
+  claim result.verdict.is_true_of(issue.verdict())
+
   workers = Breakdown.of(issue.evidence, minimum)
+  proof if workers is some(shown) { each_row_shows_a_department(shown, issue.evidence) }
   found = FactoryVerdict.of(issue, row_count(workers))
   Finding {
     id: issue.id,
@@ -107,12 +110,13 @@ fn draft(inspected: Inspection) -> FactoryReport {
 }
 
 pub fn FactoryReport.of(inspected: Inspection) -> FactoryReport fails NamesInterviewee {
-  // Every issue is there with the inspector's status, and is protected by the supplied minimum.
+  // Every issue is there, is true of the inspector's verdict, and has the supplied minimum.
   claim if succeeds {
     result.findings.size == inspected.issues.size and every at, finding in result.findings {
       finding.id == inspected.issues[at].id
         and finding.question == inspected.issues[at].question
-        and finding.verdict.status == inspected.issues[at].verdict().status
+        and finding.verdict == FactoryVerdict.of(inspected.issues[at], row_count(finding.workers))
+        and finding.verdict.is_true_of(inspected.issues[at].verdict())
     }
   }
 
@@ -122,6 +126,13 @@ pub fn FactoryReport.of(inspected: Inspection) -> FactoryReport fails NamesInter
         shown.minimum == inspected.minimum_group and shown.is_true_to(inspected.issues[at].evidence)
       }
     }
+  }
+
+  claim if succeeds {
+    is_true_of(
+      result.overall_rating(),
+      worst(inspected.issues.map(issue => issue.verdict().rating)),
+    )
   }
 
   // All that `render` prints has been searched, and only a mention stops a report.

@@ -95,7 +95,7 @@ pub fn judge(tally: Tally, standard: Standard, severity: Severity) -> Verdict {
 
 // These state README.md's rules on the evidence itself. They must call none of the code above, or
 // a slip there would change the claims too.
-spec fn enough_workers(items: [Evidence], workers: Int, percent: Int) -> Bool {
+pub spec fn enough_workers(items: [Evidence], workers: Int, percent: Int) -> Bool {
   reporting = count_different(speakers(items, :violation))
   asked = reporting + count_different(deniers(items))
   reporting >= workers and reporting * 100 >= asked * percent
