@@ -50,3 +50,22 @@ pub proof fn one_name_counts_once(names: [Text], only: Text) {
 
   claim count_different(names) <= 1
 }
+
+spec fn swapped(name: Text, x: Text, y: Text) -> Text {
+  if name == x { y } else if name == y { x } else { name }
+}
+
+// True if `b` has the names that `a` has, with `x` for `y` and `y` for `x`.
+pub spec fn are_swapped(a: [Text], b: [Text], x: Text, y: Text) -> Bool {
+  (every name in a { b.has(swapped(name, x, y)) })
+    and every name in b { a.has(swapped(name, x, y)) }
+}
+
+pub proof fn swapped_names_same_count(a: [Text], b: [Text], x: Text, y: Text) {
+  require are_swapped(a, b, x, y)
+
+  claim count_different(a) == count_different(b)
+
+  pigeonhole(without_repeats(a), name => swapped(name, x, y), without_repeats(b))
+  pigeonhole(without_repeats(b), name => swapped(name, x, y), without_repeats(a))
+}

@@ -35,7 +35,7 @@ pub NamesInterviewee is Shown {
 
 fn row_count(workers: Breakdown?) -> Size { workers?.groups.size else 0 }
 
-fn Finding.of(issue: Issue, minimum: GroupSize) -> Finding {
+internal fn Finding.of(issue: Issue, minimum: GroupSize) -> Finding {
   claim result.verdict.is_true_of(issue.verdict())
 
   workers = Breakdown.of(issue.evidence, minimum)
@@ -113,7 +113,8 @@ pub fn FactoryReport.of(inspected: Inspection) -> FactoryReport fails NamesInter
   // Every issue is there, is true of the inspector's verdict, and has the supplied minimum.
   claim if succeeds {
     result.findings.size == inspected.issues.size and every at, finding in result.findings {
-      finding.id == inspected.issues[at].id
+      finding == Finding.of(inspected.issues[at], inspected.minimum_group)
+        and finding.id == inspected.issues[at].id
         and finding.question == inspected.issues[at].question
         and finding.verdict == FactoryVerdict.of(inspected.issues[at], row_count(finding.workers))
         and finding.verdict.is_true_of(inspected.issues[at].verdict())

@@ -33,7 +33,7 @@ pub spec fn FactoryVerdict.is_true_of(self, found: Verdict) -> Bool {
 }
 
 // `rows` is how many rows the factory's version prints for the issue.
-pub fn FactoryVerdict.of(issue: Issue, rows: Size) -> FactoryVerdict {
+internal fn FactoryVerdict.of(issue: Issue, rows: Size) -> FactoryVerdict {
   spec rule = issue.standard.widespread
   claim result.is_widespread
     == (result.status != :unsupported

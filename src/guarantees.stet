@@ -1,7 +1,14 @@
 // Proofs that compare the verdicts on two lists of evidence.
-import ./counting { more_names_count_more, one_name_counts_once, same_names_same_count }
-import ./evidence { Evidence, Tally, deniers, places, speakers }
-import ./form { Department, Entry, Form }
+import ./counting {
+  are_swapped, more_names_count_more, one_name_counts_once, same_names_same_count,
+  swapped_names_same_count,
+}
+import ./evidence {
+  Evidence, Source, Stance, Tally, count_workers, deniers, places, source_shows, speakers,
+}
+import ./factory_report { Finding }
+import ./factory_verdict { exhibits_in }
+import ./form { Department, Entry, Form, GroupSize }
 import ./inspection { Inspection, Issue }
 import ./reading {
   are_issues_of, are_readings_of, entries_on, is_reading_of, is_unambiguous, same_name,
@@ -172,4 +179,55 @@ pub proof fn more_signs_never_soften(
   more_names_count_more(speakers(before, :violation), speakers(after, :violation))
   more_names_count_more(deniers(after), deniers(before))
   more_names_count_more(places(before), places(after))
+}
+
+// True if `x` and `y` have each other's answers in `b`, and all else is said as in `a`.
+spec fn is_swap(a: [Evidence], b: [Evidence], x: Text, y: Text) -> Bool {
+  exhibits_in(a) == exhibits_in(b)
+    and are_swapped(speakers(a, :violation), speakers(b, :violation), x, y)
+    and are_swapped(speakers(a, :compliance), speakers(b, :compliance), x, y)
+}
+
+// The factory can't tell which of two workers gave which answer, except by the rows that it's
+// shown.
+pub proof fn a_swap_shows_only_in_the_rows(
+  a: Issue,
+  b: Issue,
+  x: Text,
+  y: Text,
+  minimum: GroupSize,
+) {
+  require a.id == b.id, a.question == b.question, a.severity == b.severity, a.standard == b.standard
+  require is_swap(a.evidence, b.evidence, x, y)
+
+  claim if Finding.of(a, minimum) returns was and Finding.of(b, minimum) returns now {
+    if (was.workers?.groups else []) == (now.workers?.groups else []) { was == now }
+  }
+
+  swapped_names_same_count(speakers(a.evidence, :violation), speakers(b.evidence, :violation), x, y)
+  swapped_names_same_count(deniers(a.evidence), deniers(b.evidence), x, y)
+  prove count_workers(a.evidence) == count_workers(b.evidence)
+  prove every item: Evidence {
+    if item.source is not :interview(_) { a.evidence.has(item) == b.evidence.has(item) }
+  } by {
+    prove exhibits_in(a.evidence).has(item) == exhibits_in(b.evidence).has(item)
+  }
+
+  prove every source: Source {
+    every stance: Stance {
+      if source is not :interview(_) {
+        source_shows(a.evidence, source, stance) == source_shows(b.evidence, source, stance)
+      }
+    }
+  }
+
+  if Finding.of(a, minimum) returns was
+      and Finding.of(b, minimum) returns now
+      and (was.workers?.groups else []) == (now.workers?.groups else []) {
+    prove was.workers == now.workers
+    prove was.verdict.status == now.verdict.status
+    prove was.records_disagree == now.records_disagree
+    prove was.verdict.is_widespread == now.verdict.is_widespread
+    prove was.verdict == now.verdict
+  }
 }
