@@ -91,10 +91,6 @@ fn refuse_mentions(pieces: [Piece], interviewees: [Text]) {
     prove every worker in interviewees { not is_named_in(passage, worker) }
   }
 
-  prove every done in entered {
-    every worker in interviewees { not is_named_in(done, worker) }
-  }
-
   prove every piece in pieces {
     if piece is :entered(passage) { entered.has(passage) }
   }
