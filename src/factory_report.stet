@@ -33,14 +33,12 @@ pub NamesInterviewee is Shown {
   }
 }
 
-fn row_count(workers: Breakdown?) -> Size { workers?.groups.size else 0 }
-
 internal fn Finding.of(issue: Issue, minimum: GroupSize) -> Finding {
   claim result.verdict.is_true_of(issue.verdict())
 
   workers = Breakdown.of(issue.evidence, minimum)
   proof if workers is some(shown) { each_row_shows_a_department(shown, issue.evidence) }
-  found = FactoryVerdict.of(issue, row_count(workers))
+  found = FactoryVerdict.of(issue, workers?.groups.size else 0)
   Finding {
     id: issue.id,
     question: issue.question,
@@ -112,7 +110,8 @@ pub fn FactoryReport.of(inspected: Inspection) -> FactoryReport fails NamesInter
       finding == Finding.of(inspected.issues[at], inspected.minimum_group)
         and finding.id == inspected.issues[at].id
         and finding.question == inspected.issues[at].question
-        and finding.verdict == FactoryVerdict.of(inspected.issues[at], row_count(finding.workers))
+        and finding.verdict
+          == FactoryVerdict.of(inspected.issues[at], finding.workers?.groups.size else 0)
         and finding.verdict.is_true_of(inspected.issues[at].verdict())
     }
   }
