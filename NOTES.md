@@ -1,16 +1,13 @@
 # Notes
 
 ## Open questions for the owner
-1. **What is a "group"?** We took the strict reading: the workers who reported a violation are a
-   group, and so are those who didn't. So with a minimum of 5, neither "1 of 20" nor "20 of 20" is
-   shown. The price is that a small inspection gives the factory few numbers.
-2. **Can management's records overturn a finding when other evidence backs them?** The spec only
-   says that they can't alone. Today no document or observation of compliance lowers a finding,
-   since a violation may be hidden on the day of the visit. The inspector sees the conflict.
-3. **Which rating scale is wanted?** The spec gives none. The one in README.md is ours.
-4. **Should a worker's own pay slip corroborate her word?** Today an interview and a document are
-   two kinds of source, so where the standard asks for two, one worker can supply both. The form
-   would have to say whose document it is.
+1. **Should a name of three words be searched for with just its first word moved?** Today only the
+   whole reverse order is. With `Sok Chan Dara` listed, "Dara Chan Sok" stops the factory's report,
+   but "Chan Dara Sok" gets through. So does "Dara Sok" if the list has `Sok-Dara` or `SokDara`.
+2. **Should "widespread" be withheld where it shows that everyone asked spoke?** Today the factory
+   is told it whenever enough workers agree. If five were asked and the standard needs five, a
+   factory that knows the standard, and that nothing else was found, can tell that all five
+   reported, though it's shown no count. "Established" can show the same.
 
 ## Rules that must always hold
 1. A worker counts once on an issue, however often they repeat it.
@@ -26,6 +23,9 @@
    changes the printed rows.
 
 ## Other rules
+- No document or observation of compliance lowers a finding, whatever backs it. The inspector sees
+  the conflict.
+- A pay slip is a document, whoever hands it over.
 - A worker who both reports and denies a violation counts as reporting it. The inspector is told.
 - Names match whatever their case, extra spaces or digits, and punctuation counts as a space:
   `W-01`, `w01` and `W០១` are one worker, though `W1` is another.
@@ -40,12 +40,13 @@
   `Isa` clashes with "Is a nurse on duty?", and `11` with question `1.1`. It doesn't look inside a
   longer number or Latin word, so `Dara` isn't found in "Darany". A capital after a small letter
   starts a new word, and another script's digits start a new number.
-- An identifier is reversed at its spaces, zero-width ones too, but not at a hyphen.
+- A zero-width space counts as a space when an identifier's words are reversed for the search.
 - An unknown field, a name that's listed twice, or evidence with an unlisted name is refused.
 - A worker belongs to one department, and an interview counts toward that department.
 - A document that covers several departments has to be entered once for each.
 - A question with no evidence is unsupported. Only the inspector is told that none was entered.
-- A suspected issue has a scope too. Its rating ranks below that of any established violation.
+- A suspected issue has a scope too, which the factory is told on the same terms. Its rating
+  ranks below that of any established violation.
 - A department is small, on a question, if fewer than twice the minimum answered it there.
 - A department that is itself called "All other departments" is always pooled.
 - Reports list questions as they were entered, and departments by name. Their own wording is English.

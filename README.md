@@ -38,8 +38,8 @@ An interview needs no department.
 
 A form is refused if two listed interviewees, in any departments, differ only in the spaces or
 punctuation between letters, or in the accents on Latin letters, such as `Sok Dara` and `SokDara`.
-If they really are two people, add a number to one. `L1-12` and `L11-2` are different workers, and so
-are Khmer names that differ by a vowel sign.
+If they really are two people, add a number to one. `L1-12` and `L11-2` are different workers, and
+so are Khmer names that differ by a vowel sign.
 
 ## How it is weighed
 Workers *agree* when at least `workers` different people report the violation, and they are at
@@ -65,12 +65,14 @@ the worst of them all.
 ## What the factory sees
 It gets each question's status and a rating, but no evidence, notes or standards.
 
-- It is told "widespread" only if, under `standard.widespread`, workers agree, or observations and
-  documents alone show the violation in enough departments, or its own report has that many rows for
-  the question, counting the pooled one. Otherwise it is given no scope. It is never told "isolated".
+- It is told "widespread" exactly when, under `standard.widespread`, workers agree, or observations
+  and documents alone show the violation in enough departments, or its own report has that many rows
+  for the question, counting the pooled one. Otherwise it is given no scope. It is never told
+  "isolated".
 - With no scope, an established issue is rated "at least low" if it is minor, and "at least medium"
   if it is serious. The overall rating is the worst that the factory is told. It begins with "at
-  least" if it would be worse were every issue with no scope widespread.
+  least" just when it would be worse were every issue with no scope widespread.
+- One more report of a violation can withhold the rows, and so turn "high" into "at least medium".
 - A count is shown only if those who reported a violation, and those who didn't, each number at
   least `minimum_group`.
 - Small departments are pooled, with the smallest other one if the pool is still too small. If any
@@ -81,7 +83,8 @@ It gets each question's status and a rating, but no evidence, notes or standards
   with "over 2 hours", and part of a name isn't noticed.
 
 The status is always told, and it can point to a worker who alone could have raised the issue, such
-as maternity pay. So read the report before sending it.
+as maternity pay. If the standard needed every worker who was asked, "established" or "widespread"
+can show that they all spoke. So read the report before sending it.
 
 ## As a library
 Add it to your project with `stet add DIR labor/findings`, where DIR is this folder. It does no
@@ -110,7 +113,7 @@ Proved of reading a form:
 - Each question's issue has its severity, its standard and exactly the entries on it, each under
   the worker and department that the form lists.
 
-Proved of weighing it:
+Proved of weighing it, for the inspector's findings:
 - Each interviewee counts once. Repeating or reordering entries, even under another spelling,
   changes no total and no finding.
 - Adding documents or observations that show compliance changes no status, scope or rating.
@@ -122,6 +125,11 @@ Proved of weighing it:
 
 Proved of the factory's version:
 - Each issue has the inspector's status, and none is left out.
+- An issue is called widespread, and its rating begins with "at least", exactly as "What the factory
+  sees" says.
+- Every scope and rating, and the overall rating, is true of the inspector's findings.
+- Swapping two workers' answers to a question changes nothing in its finding, unless it changes the
+  rows.
 - A total counts the workers who answered that question. A department's row counts just those in
   that department, and the pooled row those in all the departments that have no row.
 
@@ -138,6 +146,9 @@ Only tested:
 - Which departments are pooled, and that counts are shown when they may be. The factory's whole
   report is compared with a plain model. That the counts and the choice of rows give away nobody's
   answer is tried for nine workers, on one question, and leaves out what the finding itself shows.
+- That the factory's overall rating begins with "at least" only when it has to.
+- That a swap of answers in the form changes nothing in the factory's whole report but by its rows.
+  The proof is of one issue's evidence and its finding.
 - The printed text of both reports, with their summaries, and that identifiers and notes leave no
   trace in the factory's.
 - That another project can add the library, and gets the same reports as the command.
