@@ -1,26 +1,31 @@
 # Notes
 
 ## Open questions for the owner
-1. **Should a name of three words be searched for with just its first word moved?** Today only the
-   whole reverse order is. With `Sok Chan Dara` listed, "Dara Chan Sok" stops the factory's report,
-   but "Chan Dara Sok" gets through. So does "Dara Sok" if the list has `Sok-Dara` or `SokDara`.
-2. **Should "widespread" be withheld where it shows that everyone asked spoke?** Today the factory
-   is told it whenever enough workers agree. If five were asked and the standard needs five, a
-   factory that knows the standard, and that nothing else was found, can tell that all five
-   reported, though it's shown no count. "Established" can show the same.
+1. **Does a swap of answers include a worker who wasn't asked?** Across visits it can't: the ticket's
+   case 3 is resolved if W09 answers, and not rechecked if W03 does in her place. So rule 7 is for
+   two workers who both answered. Progress can show who was asked, but never who said what.
+2. **Should a milder finding replace a worse one that was never put right?** Today it does. An issue
+   that was "high" in January carries "high" while it's only suspected, but reads "medium" once a
+   later visit establishes it as isolated, even by management's own admission.
+3. **How is an issue resolved once its department has closed or been renamed?** Today the later form
+   has to list the old name, and have evidence from it. Otherwise the issue stays "not rechecked".
 
 ## Rules that must always hold
 1. A worker counts once on an issue, however often they repeat it.
 2. Management's records never erase or weaken a finding.
 3. An issue is established only if it meets the inspector's standard, and a sign of a violation is
    never dismissed as unsupported.
-4. The factory's version never names an interviewee.
+4. The factory's version never names an interviewee of any visit.
 5. The factory's version never counts a group of workers smaller than the minimum, and no such
    count can be had by subtracting an issue's numbers from each other.
-6. The factory is told the inspector's status. Any scope or rating that it's told is true of the
-   inspector's finding.
-7. Swapping two workers' answers to a question changes nothing in the factory's version, unless it
-   changes the printed rows.
+6. The factory is told the inspector's status, progress, action and due date. Any scope or rating
+   that it's told, carried or not, is true of the inspector's finding.
+7. Swapping two workers' answers to a question at any visit changes nothing in the factory's
+   version, unless it changes that visit's own rows. With one form, that holds even if one of them
+   gave no answer.
+8. An established violation stays in both reports until a visit resolves it. Adding management's
+   records of compliance never changes its progress, carried rating or due date.
+9. The factory's version gives no count from an earlier visit.
 
 ## Other rules
 - No document or observation of compliance lowers a finding, whatever backs it. The inspector sees
@@ -51,3 +56,10 @@
 - A department that is itself called "All other departments" is always pooled.
 - Reports list questions as they were entered, and departments by name. Their own wording is English.
 - A line break in entered text is printed as a space, and other control characters as `�`.
+- An action is blank if it has only spaces, control characters and invisible ones.
+- A form is refused if one of its remedies would fall due after 9999-12-31, the last date there is.
+- A visit where an issue is only suspected adds nothing to what has to be rechecked.
+- `Missing:` comes straight after `Progress:`. It names each department once, in order of name, as
+  an earlier visit spelled it.
+- If two forms clash, the refusal names the one that was given later. A form's factory is compared
+  with that of the first form given.
