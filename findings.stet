@@ -11,12 +11,16 @@ import ./src/factory_verdict
 import ./src/form
 import ./src/inspection
 import ./src/inspector_report
+import ./src/remedy
 import ./src/verdict
 
 // What the inspector enters.
 pub type Form = form.Form
 pub type Department = form.Department
 pub type Question = form.Question
+pub type Remedy = remedy.Remedy
+pub type Action = remedy.Action
+pub type Days = remedy.Days
 pub type Entry = form.Entry
 pub type GroupSize = form.GroupSize
 pub type Source = evidence.Source
@@ -34,6 +38,7 @@ pub type Inspection = inspection.Inspection
 pub type Problem = inspection.Problem
 pub type NameKind = inspection.NameKind
 pub type Issue = inspection.Issue
+pub type Order = remedy.Order
 pub type Evidence = evidence.Evidence
 pub type Verdict = verdict.Verdict
 pub type Status = verdict.Status

@@ -2,6 +2,7 @@
 import json { Json }
 import time
 import ./evidence { Source, Stance }
+import ./remedy { Remedy }
 import ./verdict { Severity, Standard }
 
 // A minimum of 1 would protect nobody.
@@ -20,7 +21,13 @@ pub data Form {
 pub data Department { name: Text, interviewees: List<Text> = [] }
 
 // A question's own standard replaces the form's.
-pub data Question { id: Text, text: Text, severity: Severity, standard: Standard? = none }
+pub data Question {
+  id: Text,
+  text: Text,
+  severity: Severity,
+  standard: Standard? = none,
+  remedy: Remedy? = none,
+}
 
 // An interview may leave out its department, which is always the interviewee's own.
 pub data Entry {

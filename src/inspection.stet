@@ -1,12 +1,13 @@
 // A checked inspection, with its evidence sorted into issues.
 import time
 import ./evidence { Evidence }
-import ./form { Department, Entry, Form, GroupSize }
+import ./form { Department, Entry, Form, GroupSize, Question }
 import ./names { Likeness, NameKey }
 import ./reading {
   are_issues_of, are_readings_of, belongs_to, has_good_roster, has_no_look_alikes, is_good_list,
   is_valid, entries_on, is_about, is_reading_of, is_unambiguous, same_name,
 }
+import ./remedy { Order }
 import ./verdict { Severity, Standard, Verdict, weigh }
 
 pub data Issue {
@@ -15,6 +16,7 @@ pub data Issue {
   severity: Severity,
   standard: Standard,
   evidence: List<Evidence>,
+  order: Order? = none,  // what this visit would order, were it the first to
 }
 
 pub fn Issue.verdict(self) -> Verdict {
@@ -43,6 +45,7 @@ pub type Problem =
   | not_listed(entry: Int, kind: NameKind, name: Text)
   | no_department(entry: Int)
   | wrong_department(entry: Int, worker: Text, listed: Text)
+  | due_too_late(question: Text)
 
 pub Problem is Shown {
   fn text(self) -> Text {
@@ -55,6 +58,7 @@ pub Problem is Shown {
       :no_department(entry) => "evidence[{entry}]: a document or an observation needs a department"
       :wrong_department(entry, worker, listed) =>
         "evidence[{entry}]: interviewee '{worker}' is listed under '{listed}'"
+      :due_too_late(question) => "the remedy for '{question}' would fall due after the year 9999"
     }
   }
 }
@@ -210,6 +214,11 @@ fn Roster.resolve(self, entry: Entry, at: Int) -> Evidence {
   Evidence { source: :interview(worker.id), department: worker.department, shows, note }
 }
 
+fn order_for(question: Question, date: time.Date) -> Order? {
+  entered = try question.remedy
+  entered.ordered_on(date) else fail Problem.due_too_late(question.id)
+}
+
 pub fn Inspection.of(entered: Form) -> Inspection fails Problem {
   claim succeeds == is_valid(entered)
   claim if succeeds { are_issues_of(result.issues, entered) }
@@ -244,6 +253,7 @@ pub fn Inspection.of(entered: Form) -> Inspection fails Problem {
       severity: question.severity,
       standard: question.standard else entered.standard,
       evidence: [],
+      order: order_for(question, entered.date),
     })
   }
 

@@ -1,4 +1,5 @@
 import ./form { Department, Question }
+import ./remedy { Remedy }
 import ./samples { form_with, reports, usual }
 
 fn entry_from(source: evidence.Source, department: Text? = none, question: Str = "pay") -> Entry {
@@ -103,4 +104,14 @@ test "evidence still has to space and accent a name as it's listed" {
   var entered = form_with([reports("Sok Dara")])
   entered.evidence.push(entry_from(:interview(each("SokDara", "Sok Dará"))))
   expect Inspection.of(entered) fails :not_listed(1, :interviewee, _)
+}
+
+test "a remedy's days run from the visit, and have to end on a date" {
+  var entered = form_with([])
+  entered.questions[0].remedy = Remedy { action: "Pay it.", days: 30 }
+  due = time.Date { year: 2027, month: 2, day: 4 }
+  expect Inspection.of(entered).issues[0].order == Order { action: "Pay it.", due }
+
+  entered.date = time.Date { year: 9999, month: 12, day: 2 }
+  expect Inspection.of(entered) fails :due_too_late("pay")
 }
