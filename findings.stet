@@ -1,6 +1,7 @@
 // Weighs documents, observations and worker interviews into labor inspection findings.
 //
-// Parse or build a Form, check it with `Inspection.of`, and then write either report.
+// Parse or build a Form for each visit, check them with `History.of`, and then write either report.
+// For a single form, `Inspection.of` will do.
 
 pub module
 
@@ -9,6 +10,7 @@ import ./src/evidence
 import ./src/factory_report
 import ./src/factory_verdict
 import ./src/form
+import ./src/history
 import ./src/inspection
 import ./src/inspector_report
 import ./src/remedy
@@ -45,7 +47,17 @@ pub type Status = verdict.Status
 pub type Scope = verdict.Scope
 pub type Rating = verdict.Rating
 
-pub fn render_for_inspector(inspected: Inspection) -> Text { inspector_report.render(inspected) }
+// The checked visits to one factory, which identify workers too.
+pub type History = history.History
+pub type Refusal = history.Refusal
+
+pub fn render_for_inspector(take inspected: Inspection) -> Text {
+  inspector_report.render(inspected)
+}
+
+pub fn render_history_for_inspector(visits: History) -> Text {
+  inspector_report.render_history(visits)
+}
 
 // What the factory may see.
 pub type FactoryReport = factory_report.FactoryReport

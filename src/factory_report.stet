@@ -4,6 +4,7 @@ import ./disclosure { Breakdown, each_row_shows_a_department }
 import ./evidence { Headcount, source_shows }
 import ./factory_verdict { FactoryVerdict, is_true_of, overall }
 import ./form { GroupSize }
+import ./history { History }
 import ./inspection { Inspection, Issue }
 import ./names
 import ./verdict { Scope, StatedRating, worst }
@@ -94,7 +95,8 @@ fn refuse_mentions(pieces: [Piece], interviewees: [Text]) {
   }
 }
 
-fn draft(inspected: Inspection) -> FactoryReport {
+fn draft(visits: History) -> FactoryReport {
+  inspected = visits.latest
   FactoryReport {
     factory: inspected.factory,
     date: inspected.date,
@@ -103,7 +105,13 @@ fn draft(inspected: Inspection) -> FactoryReport {
   }
 }
 
-pub fn FactoryReport.of(inspected: Inspection) -> FactoryReport fails NamesInterviewee {
+pub fn FactoryReport.of(take inspected: Inspection) -> FactoryReport fails NamesInterviewee {
+  FactoryReport.of_history(History.of_one(inspected))
+}
+
+pub fn FactoryReport.of_history(visits: History) -> FactoryReport fails NamesInterviewee {
+  spec inspected = visits.latest
+
   // Every issue is there, is true of the inspector's verdict, and has the supplied minimum.
   claim if succeeds {
     result.findings.size == inspected.issues.size and every at, finding in result.findings {
@@ -132,13 +140,11 @@ pub fn FactoryReport.of(inspected: Inspection) -> FactoryReport fails NamesInter
   }
 
   // All that `render` prints has been searched, and only a mention stops a report.
-  claim if succeeds { not names_anyone(result.pieces(), inspected.interviewees) }
-  claim if fails {
-    names_anyone(draft(inspected).pieces(), inspected.interviewees)
-  }
+  claim if succeeds { not names_anyone(result.pieces(), visits.interviewees()) }
+  claim if fails { names_anyone(draft(visits).pieces(), visits.interviewees()) }
 
-  report = draft(inspected)
-  refuse_mentions(report.pieces(), inspected.interviewees)
+  report = draft(visits)
+  refuse_mentions(report.pieces(), visits.interviewees())
   report
 }
 

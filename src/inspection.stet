@@ -46,6 +46,8 @@ pub type Problem =
   | no_department(entry: Int)
   | wrong_department(entry: Int, worker: Text, listed: Text)
   | due_too_late(question: Text)
+  | other_factory(name: Text, expected: Text)  // These last two are clashes with another form.
+  | same_date(time.Date)
 
 pub Problem is Shown {
   fn text(self) -> Text {
@@ -59,6 +61,8 @@ pub Problem is Shown {
       :wrong_department(entry, worker, listed) =>
         "evidence[{entry}]: interviewee '{worker}' is listed under '{listed}'"
       :due_too_late(question) => "the remedy for '{question}' would fall due after the year 9999"
+      :other_factory(name, expected) => "the factory is '{name}', but another form has '{expected}'"
+      :same_date(date) => "another form is dated {date} too"
     }
   }
 }

@@ -2,11 +2,15 @@
 import ./evidence {
   Evidence, Source, Tally, by_department, count_workers, source_shows, workers_saying,
 }
+import ./history { History }
 import ./inspection { Inspection, Issue }
 import ./verdict { EstablishedWhen, Verdict, WidespreadWhen, worst }
 import ./wording { heading, one_line, printed, share, summary }
 
-pub fn render(inspected: Inspection) -> Text {
+pub fn render(take inspected: Inspection) -> Text { render_history(History.of_one(inspected)) }
+
+pub fn render_history(visits: History) -> Text {
+  inspected = visits.latest
   verdicts = inspected.issues.map(issue => issue.verdict())
   statuses = verdicts.map(found => found.status)
   overall = worst(verdicts.map(found => found.rating))

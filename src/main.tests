@@ -1,5 +1,6 @@
 // These tests run the real main on a simulated machine.
 import server/scenarios { CommandResult, run_command, start_command }
+import /findings { Inspection, render_for_inspector }
 
 const example: [u8] = embed "../examples/lotus.json"
 
@@ -103,4 +104,59 @@ test "a damaged form is reported on or refused, without a panic" (position: u16,
   expect render_for_inspector(inspected).contains("Overall rating")
   protected = FactoryReport.of(inspected) catch _ { return }
   expect protected.render().contains("Overall rating")
+}
+
+// Gives the command the example, and then a February that has one change to its text.
+fn with_february(command: Str, from: Str, to: Str) -> CommandResult {
+  february = example.utf8_lossy().replace("2027-01-05", "2027-02-04").replace(from, to)
+  run_command("{command} lotus.json -", input: february)
+}
+
+test "both commands take several forms, and report on the latest" with scenarios {
+  with_tool(() => {
+    (date, latest) = each(("2027-02-04", "2027-02-04"), ("2026-12-31", "2027-01-05"))
+    outcome = with_february(each("inspector", "factory"), "2027-02-04", date)
+    expect outcome.exit_code == 0 and outcome.stdout.contains("Inspected: {latest}\n")
+  })
+}
+
+test "with several forms, a refusal says which" with scenarios {
+  (from, to, reason) = each(
+    (
+      "Lotus",
+      "Lily",
+      "the factory is 'Lily Garment Co.', but another form has 'Lotus Garment Co.'",
+    ),
+    (`["W15"]`, "[]", "evidence[16]: interviewee 'W15' isn't listed"),
+    (`group": 3`, `group": 1`, `"minimum_group": must be at least 2`),
+  )
+  with_tool(() => {
+    expect with_february(each("inspector", "factory"), from, to)
+      == CommandResult { exit_code: 1, stderr: "findings: standard input: {reason}\n" }
+  })
+}
+
+test "a form that's given twice is refused, and so is none at all" with scenarios {
+  command = each("inspector", "factory")
+  with_tool(() => {
+    expect run_command("{command} lotus.json lotus.json") == CommandResult {
+      exit_code: 1,
+      stderr: "findings: lotus.json: another form is dated 2027-01-05 too\n",
+    }
+
+    expect run_command(command).exit_code == 2
+  })
+}
+
+test "a remedy with a blank action or too many days stops both reports" with scenarios {
+  (action, days, reason) = each(
+    (" ", 1, `action": can't be blank`),
+    ("Unlock it.", -1, `days": must be 0 to 3650`),
+    ("Unlock it.", 3651, `days": must be 0 to 3650`),
+  )
+  remedy = `"id": "exits", "remedy": {"action": "` + action + `", "days": ` + "{days}},"
+  with_tool(() => {
+    expect refusal(each("inspector", "factory"), `"id": "exits",`, remedy)
+      == `"questions[1].remedy.` + reason
+  })
 }
