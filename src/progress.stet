@@ -1,0 +1,80 @@
+// Follows one issue from visit to visit.
+import time
+import ./form { GroupSize }
+import ./inspection { Issue }
+import ./recheck { Need, needs_of, unmet }
+import ./remedy { Order }
+import ./verdict { Status }
+
+// An issue as one visit found it.
+pub data Sighting { issue: read Issue, date: time.Date, minimum: GroupSize }
+
+pub type Progress =
+  | new
+  | recurred
+  | continuing(since: time.Date)
+  | signs_remain(since: time.Date)
+  | not_rechecked(since: time.Date)
+  | resolved
+
+// Where an issue stands at the latest visit. It has no progress if it wasn't open before that
+// visit, and isn't now.
+pub data Standing {
+  progress: Progress? = none,
+  missing: List<Need> = [],
+  carried_from: Sighting? = none,  // when it was last established, if it's open but isn't now
+  order: Order? = none,
+}
+
+// What the earlier visits leave for the next one.
+pub type Case {
+  // The visits that have established the issue since it opened. It's open if there are any.
+  pub readonly open: List<Sighting>,
+  needs: List<Need>,  // all that those visits call for
+  was_resolved: Bool,
+}
+
+// `trail` is in order of date.
+pub fn Case.of(trail: [Sighting]) -> Case {
+  var open = List<Sighting>(), needs = Set<Need>(), was_resolved = false
+  for seen in trail {
+    match seen.issue.verdict().status {
+      :established => {
+        open.push(seen)
+        needs.extend(needs_of(seen.issue, seen.minimum))
+      }
+      :suspected => {}
+      :unsupported => if not open.is_empty()
+          and unmet(needs.keys(), seen.issue.evidence).is_empty() {
+        open = []
+        needs = Set()
+        was_resolved = true
+      }
+    }
+  }
+
+  Case { open, needs: needs.keys(), was_resolved }
+}
+
+pub fn Case.standing(self, now: Issue) -> Standing {
+  status = now.verdict().status
+  opened = @open.first() else {
+    if status != :established { return Standing {} }
+    return Standing { progress: if @was_resolved { :recurred } else { :new }, order: now.order }
+  }
+
+  order = @open.first_where(seen => seen.issue.order is not none)?.issue.order
+  match status {
+    :established => Standing { progress: :continuing(opened.date), order: order else now.order }
+    :suspected => Standing {
+      progress: :signs_remain(opened.date),
+      carried_from: @open.last(),
+      order,
+    }
+    :unsupported => {
+      missing = unmet(@needs, now.evidence)
+      if missing.is_empty() { return Standing { progress: :resolved } }
+      Standing { progress: :not_rechecked(opened.date), missing, carried_from: @open.last(), order }
+    }
+  }
+}
