@@ -13,6 +13,8 @@ import ./src/form
 import ./src/history
 import ./src/inspection
 import ./src/inspector_report
+import ./src/progress
+import ./src/recheck
 import ./src/remedy
 import ./src/verdict
 
@@ -50,6 +52,10 @@ pub type Rating = verdict.Rating
 // The checked visits to one factory, which identify workers too.
 pub type History = history.History
 pub type Refusal = history.Refusal
+pub type Standing = progress.Standing
+pub type CarriedRating = progress.CarriedRating
+pub type Progress = progress.Progress
+pub type Need = recheck.Need
 
 pub fn render_for_inspector(take inspected: Inspection) -> Text {
   inspector_report.render(inspected)
@@ -63,6 +69,7 @@ pub fn render_history_for_inspector(visits: History) -> Text {
 pub type FactoryReport = factory_report.FactoryReport
 pub type NamesInterviewee = factory_report.NamesInterviewee
 pub type Finding = factory_report.Finding
+pub type FollowUp = progress.FollowUp
 pub type FactoryVerdict = factory_verdict.FactoryVerdict
 pub type StatedRating = verdict.StatedRating
 pub type Breakdown = disclosure.Breakdown

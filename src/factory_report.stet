@@ -7,13 +7,17 @@ import ./form { GroupSize }
 import ./history { History }
 import ./inspection { Inspection, Issue }
 import ./names
+import ./progress { FollowUp }
 import ./verdict { Scope, StatedRating, worst }
-import ./wording { Piece, heading, printed, share, summary }
+import ./wording {
+  Piece, heading, open_issues_line, outstanding_lines, printed, progress_line, share, summary,
+}
 
 pub data Finding {
   id: Text,
   question: Text,
   verdict: FactoryVerdict,
+  follow_up: FollowUp,
   records_disagree: Bool,
   workers: Breakdown?,
 }
@@ -22,6 +26,7 @@ pub type FactoryReport {
   pub readonly factory: Text,
   pub readonly date: time.Date,
   pub readonly minimum_group: GroupSize,
+  pub readonly has_earlier_visits: Bool,
   pub readonly findings: List<Finding>,
 }
 
@@ -34,7 +39,11 @@ pub NamesInterviewee is Shown {
   }
 }
 
-internal fn Finding.of(issue: Issue, minimum: GroupSize) -> Finding {
+internal fn Finding.of(
+  issue: Issue,
+  minimum: GroupSize,
+  follow_up: FollowUp = FollowUp {},
+) -> Finding {
   claim result.verdict.is_true_of(issue.verdict())
 
   workers = Breakdown.of(issue.evidence, minimum)
@@ -44,6 +53,7 @@ internal fn Finding.of(issue: Issue, minimum: GroupSize) -> Finding {
     id: issue.id,
     question: issue.question,
     verdict: found,
+    follow_up,
     records_disagree: found.status != :unsupported
       and source_shows(issue.evidence, :management_record, :compliance),
     workers,
@@ -97,11 +107,16 @@ fn refuse_mentions(pieces: [Piece], interviewees: [Text]) {
 
 fn draft(visits: History) -> FactoryReport {
   inspected = visits.latest
+  standings = visits.standings()
   FactoryReport {
     factory: inspected.factory,
     date: inspected.date,
     minimum_group: inspected.minimum_group,
-    findings: inspected.issues.map(issue => Finding.of(issue, inspected.minimum_group)),
+    has_earlier_visits: visits.has_several(),
+    findings: List.filled_by(
+      inspected.issues.size,
+      at => Finding.of(inspected.issues[at], inspected.minimum_group, standings[at].for_factory()),
+    ),
   }
 }
 
@@ -148,8 +163,11 @@ pub fn FactoryReport.of_history(visits: History) -> FactoryReport fails NamesInt
   report
 }
 
+fn FactoryReport.follow_ups(self) -> List<FollowUp> { @findings.map(finding => finding.follow_up) }
+
 pub fn FactoryReport.overall_rating(self) -> StatedRating {
-  overall(@findings.map(finding => finding.verdict.rating))
+  carried = @follow_ups().filter_map(found => found.carried)
+  overall(@findings.map(finding => finding.verdict.rating) + carried)
 }
 
 pub fn FactoryReport.render(self) -> Text {
@@ -165,13 +183,22 @@ fn FactoryReport.pieces(self) -> List<Piece> {
   pieces += [:own(:no_count), :own(:no_scope), :own(:line)]
   statuses = @findings.map(finding => finding.verdict.status)
   pieces += summary(@factory, @date, statuses, @overall_rating())
-  for finding in @findings { pieces += finding.pieces() }
+  if @has_earlier_visits { pieces += open_issues_line(@follow_ups(), @date) }
+  for finding in @findings {
+    pieces += finding.pieces(@follow_up_lines(finding.follow_up))
+  }
+
   pieces
 }
 
-fn Finding.pieces(self) -> List<Piece> {
+fn FactoryReport.follow_up_lines(self, follow_up: FollowUp) -> List<Piece> {
+  lines = outstanding_lines(follow_up, @date)
+  if @has_earlier_visits { progress_line(follow_up) + lines } else { lines }
+}
+
+fn Finding.pieces(self, follow_up_lines: [Piece]) -> List<Piece> {
   scope: Scope? = if @verdict.is_widespread { :widespread } else { none }
-  var pieces = heading(@id, @question, @verdict.status, scope, @verdict.rating)
+  var pieces = heading(@id, @question, @verdict.status, scope, @verdict.rating) + follow_up_lines
   if @records_disagree { pieces += [:own(:indent), :own(:records_disagree)] }
 
   shown = @workers else return pieces

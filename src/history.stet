@@ -2,7 +2,8 @@
 import time
 import ./form { Form }
 import ./inspection { Inspection, Problem }
-import ./names
+import ./names { NameKey }
+import ./progress { Case, Sighting, Standing }
 
 // A report is on the latest visit, in the light of the earlier ones.
 pub type History { pub readonly earlier: List<Inspection>, pub readonly latest: Inspection }
@@ -38,9 +39,28 @@ pub fn History.of(forms: [Form]) -> History fails Refusal {
 
 pub fn History.of_one(take visit: Inspection) -> History { History { earlier: [], latest: visit } }
 
+pub fn History.has_several(self) -> Bool { not @earlier.is_empty() }
+
 // A worker who has left is protected too.
 pub fn History.interviewees(self) -> List<Text> {
   var listed = Set.of(@latest.interviewees)
   for visit in @earlier { listed.extend(visit.interviewees) }
   listed.keys()
+}
+
+// Returns what the earlier visits found on each question, in order of date.
+fn History.trails(self) -> Map<NameKey, List<Sighting>> {
+  @earlier
+    .flat_map(visit => visit.issues.map(issue => Sighting {
+      issue,
+      date: visit.date,
+      minimum: visit.minimum_group,
+    }))
+    .group_by(seen => names.key(seen.issue.id))
+}
+
+// Returns one for each of the latest visit's issues.
+pub fn History.standings(self) -> List<Standing> {
+  trails = @trails()
+  @latest.issues.map(issue => Case.of(trails.get(names.key(issue.id)) else []).standing(issue))
 }

@@ -4,8 +4,13 @@ import ./evidence {
 }
 import ./history { History }
 import ./inspection { Inspection, Issue }
+import ./names
+import ./progress { Standing }
+import ./recheck { Need }
 import ./verdict { EstablishedWhen, Verdict, WidespreadWhen, worst }
-import ./wording { heading, one_line, printed, share, summary }
+import ./wording {
+  heading, one_line, open_issues_line, outstanding_lines, printed, progress_line, share, summary,
+}
 
 pub fn render(take inspected: Inspection) -> Text { render_history(History.of_one(inspected)) }
 
@@ -13,21 +18,71 @@ pub fn render_history(visits: History) -> Text {
   inspected = visits.latest
   verdicts = inspected.issues.map(issue => issue.verdict())
   statuses = verdicts.map(found => found.status)
-  overall = worst(verdicts.map(found => found.rating))
+  standings = visits.standings()
+  follow_ups = standings.map(standing => standing.for_inspector())
+  carried = follow_ups.filter_map(found => found.carried?.lowest())
+  overall = worst(verdicts.map(found => found.rating) + carried)
   var report =
     "INSPECTOR'S REPORT\nConfidential: this identifies workers. Never give it to the factory.\n\n"
   report += printed(summary(inspected.factory, inspected.date, statuses, :exactly(overall)))
-  for issue in inspected.issues { report += render_issue(issue) }
+  if visits.has_several() {
+    report += printed(open_issues_line(follow_ups, inspected.date))
+  }
+
+  for at, issue in inspected.issues {
+    Verdict { status, scope, rating } = verdicts[at]
+    report += printed(heading(issue.id, issue.question, status, scope, :exactly(rating)))
+    report += render_standing(standings[at], visits)
+    report += render_evidence(issue)
+  }
+
   report
 }
 
-fn render_issue(issue: Issue) -> Text {
-  Verdict { status, scope, rating } = issue.verdict()
-  var section = printed(heading(issue.id, issue.question, status, scope, :exactly(rating)))
-  if issue.evidence.is_empty() { return section + "  No evidence was entered.\n" }
+fn render_standing(standing: Standing, visits: History) -> Text {
+  follow_up = standing.for_inspector()
+  var lines = if visits.has_several() { printed(progress_line(follow_up)) } else { "" }
+  if not standing.missing.is_empty() {
+    lines += "  Missing: {describe_missing(standing.missing)}\n"
+  }
+
+  lines + printed(outstanding_lines(follow_up, visits.latest.date))
+}
+
+// Two visits may have spelled one department in two ways.
+fn list_departments(departments: [Text]) -> Text {
+  spellings = departments.group_by(name => names.key(name))
+  spellings.map((_, alike) => one_line(alike[0])).sorted().join(", ")
+}
+
+fn describe_missing(missing: [Need]) -> Text {
+  var unseen = List<Text>(), unheard = List<Text>(), workers = 0
+  for need in missing {
+    match need {
+      :exhibit(department) => unseen.push(department)
+      :answers(needed) => workers = max(workers, needed)
+      :voice(department) => unheard.push(department)
+    }
+  }
+
+  var parts = List<Text>()
+  if not unseen.is_empty() {
+    parts.push("an observation or other document showing compliance in {list_departments(unseen)}")
+  }
+
+  if workers > 0 {
+    parts.push("answers from at least {workers.with_noun("worker", "workers")}")
+  }
+
+  if not unheard.is_empty() { parts.push("an answer from {list_departments(unheard)}") }
+  parts.join("; ")
+}
+
+fn render_evidence(issue: Issue) -> Text {
+  if issue.evidence.is_empty() { return "  No evidence was entered.\n" }
 
   tally = Tally.of(issue.evidence)
-  section += """
+  var section = """
       Severity: {issue.severity.name.replace("_", " ")}
       To be established: {describe_established(issue.standard.established)}
       To be widespread: {describe_widespread(issue.standard.widespread)}

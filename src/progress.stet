@@ -1,10 +1,11 @@
 // Follows one issue from visit to visit.
 import time
+import ./factory_report { Finding }
 import ./form { GroupSize }
 import ./inspection { Issue }
 import ./recheck { Need, needs_of, unmet }
 import ./remedy { Order }
-import ./verdict { Status }
+import ./verdict { Rating, StatedRating }
 
 // An issue as one visit found it.
 pub data Sighting { issue: read Issue, date: time.Date, minimum: GroupSize }
@@ -17,13 +18,41 @@ pub type Progress =
   | not_rechecked(since: time.Date)
   | resolved
 
+// Each reader keeps the rating that they were given, since the inspector's could show who spoke.
+pub data CarriedRating { for_inspector: Rating, for_factory: StatedRating }
+
+fn Sighting.rating(self) -> CarriedRating {
+  CarriedRating {
+    for_inspector: @issue.verdict().rating,
+    for_factory: Finding.of(@issue, @minimum).verdict.rating,
+  }
+}
+
 // Where an issue stands at the latest visit. It has no progress if it wasn't open before that
 // visit, and isn't now.
 pub data Standing {
   progress: Progress? = none,
   missing: List<Need> = [],
-  carried_from: Sighting? = none,  // when it was last established, if it's open but isn't now
+  carried: CarriedRating? = none,
   order: Order? = none,
+}
+
+// A standing as a report gives it. It has no place for evidence or counts.
+pub data FollowUp {
+  progress: Progress? = none,
+  carried: StatedRating? = none,
+  order: Order? = none,
+}
+
+pub fn FollowUp.is_open(self) -> Bool { @progress is some(found) and found != :resolved }
+
+pub fn Standing.for_inspector(self) -> FollowUp {
+  carried = @carried.map(rating => StatedRating.exactly(rating.for_inspector))
+  FollowUp { progress: @progress, carried, order: @order }
+}
+
+pub fn Standing.for_factory(self) -> FollowUp {
+  FollowUp { progress: @progress, carried: @carried?.for_factory, order: @order }
 }
 
 // What the earlier visits leave for the next one.
@@ -56,6 +85,8 @@ pub fn Case.of(trail: [Sighting]) -> Case {
   Case { open, needs: needs.keys(), was_resolved }
 }
 
+fn Case.carried(self) -> CarriedRating? { @open.last()?.rating() }
+
 pub fn Case.standing(self, now: Issue) -> Standing {
   status = now.verdict().status
   opened = @open.first() else {
@@ -66,15 +97,11 @@ pub fn Case.standing(self, now: Issue) -> Standing {
   order = @open.first_where(seen => seen.issue.order is not none)?.issue.order
   match status {
     :established => Standing { progress: :continuing(opened.date), order: order else now.order }
-    :suspected => Standing {
-      progress: :signs_remain(opened.date),
-      carried_from: @open.last(),
-      order,
-    }
+    :suspected => Standing { progress: :signs_remain(opened.date), carried: @carried(), order }
     :unsupported => {
       missing = unmet(@needs, now.evidence)
       if missing.is_empty() { return Standing { progress: :resolved } }
-      Standing { progress: :not_rechecked(opened.date), missing, carried_from: @open.last(), order }
+      Standing { progress: :not_rechecked(opened.date), missing, carried: @carried(), order }
     }
   }
 }

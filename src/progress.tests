@@ -7,7 +7,7 @@ fn day(n: Int) -> time.Date { time.Date { year: 2027, month: 1, day: n } }
 // Cutting, and a or b rechecks that. x rechecks both, ? has a sign, and - has no evidence.
 fn evidence_for(letter: Char) -> List<Evidence> {
   match letter {
-    'A' => interviews(3, 0)
+    'A' => interviews(5, 0)
     'B' => [
       exhibit(:observation, :violation, "Cutting"),
       exhibit(:other_document, :violation, "Cutting"),
@@ -21,7 +21,7 @@ fn evidence_for(letter: Char) -> List<Evidence> {
 }
 
 // The visits are on days 1, 2 and so on. Those in `remedies` have one, which is due that same day.
-fn follow<T: Owned>(visits: Str, remedies: [Int], pick: fn(Standing) -> T) -> T {
+fn follow(visits: Str, remedies: [Int] = []) -> Standing {
   var issues = List<Issue>()
   for at, letter in visits.char_list() {
     issues.push(Issue {
@@ -39,10 +39,10 @@ fn follow<T: Owned>(visits: Str, remedies: [Int], pick: fn(Standing) -> T) -> T 
     trail.push(Sighting { issue: issues[at - 1], date: day(at), minimum: 3 })
   }
 
-  pick(Case.of(trail).standing(issues[trail.size]))
+  Case.of(trail).standing(issues[trail.size])
 }
 
-fn progress_after(visits: Str) -> Progress? { follow(visits, [], found => found.progress) }
+fn progress_after(visits: Str) -> Progress? { follow(visits).progress }
 
 test progress_after {
   "?"     => none
@@ -66,20 +66,19 @@ test "one visit has to recheck every visit that established the issue since it o
   expect progress_after(each("ABx", "AaBb", "BbAa")) == :resolved
 }
 
-fn day_carried(visits: Str) -> Int? { follow(visits, [], found => found.carried_from?.date.day) }
+fn rating_carried(visits: Str) -> Rating? { follow(visits).carried?.for_inspector }
 
-test day_carried {
-  "A-"   => 1
-  "A?"   => 1
-  "AB?-" => 2
-  "AaB-" => 3
+test rating_carried {
+  "A-"   => :high
+  "A?"   => :high
+  "AB?-" => :medium
+  "BA?-" => :high
+  "AaB-" => :medium
   "AB"   => none
   "Aa"   => none
 }
 
-fn day_due(visits: Str, remedies: List<Int>) -> Int? {
-  follow(visits, remedies, found => found.order?.due.day)
-}
+fn day_due(visits: Str, remedies: List<Int>) -> Int? { follow(visits, remedies).order?.due.day }
 
 test day_due {
   "A", [1]         => 1

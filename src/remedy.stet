@@ -18,6 +18,8 @@ pub Remedy is Json
 // A remedy with its deadline.
 pub data Order { action: Text, due: time.Date }
 
+pub fn Order.is_overdue_on(self, date: time.Date) -> Bool { date > @due }
+
 // Returns none if it would fall due after the year 9999.
 pub fn Remedy.ordered_on(self, date: time.Date) -> Order? {
   Order { action: @action, due: try date.plus_days(@days) }

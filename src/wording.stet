@@ -4,6 +4,7 @@ import time
 import unicode
 import ./disclosure { pool_label }
 import ./evidence { Headcount }
+import ./progress { FollowUp, Progress }
 import ./verdict { Scope, StatedRating, Status }
 
 pub table Phrase   | words: Str {
@@ -17,8 +18,22 @@ pub table Phrase   | words: Str {
   inspected        | "Inspected: "
   issues           | "Issues: "
   overall_rating   | "Overall rating: "
+  open_issues      | "Open issues: "
+  before_overdue   | " ("
+  after_overdue    | " overdue)"
   finding          | "Finding: "
   rating           | "Rating: "
+  progress         | "Progress: "
+  new              | "new"
+  recurred         | "recurred"
+  continuing       | "continuing, open since "
+  signs_remain     | "signs remain, open since "
+  not_rechecked    | "not rechecked, open since "
+  resolved         | "resolved"
+  carried_rating   | "Carried rating: "
+  action           | "Action: "
+  due              | "Due: "
+  overdue          | ", overdue"
   records_disagree | "Factory records that show compliance do not overturn this.\n"
   reporting        | "Workers reporting a violation"
   pool             | pool_label
@@ -81,6 +96,19 @@ pub fn summary(
   pieces + [:own(:line), :own(:overall_rating), :rating(overall), :own(:line)]
 }
 
+pub fn open_issues_line(follow_ups: [FollowUp], date: time.Date) -> List<Piece> {
+  open = follow_ups.count(found => found.is_open())
+  overdue = follow_ups.count(found => found.order is some(order) and order.is_overdue_on(date))
+  [
+    :own(:open_issues),
+    :number(open),
+    :own(:before_overdue),
+    :number(overdue),
+    :own(:after_overdue),
+    :own(:line),
+  ]
+}
+
 pub fn heading(
   id: Str,
   question: Str,
@@ -93,6 +121,35 @@ pub fn heading(
   pieces += [:own(:indent), :own(:finding), :status(status)]
   if scope is some(given) { pieces += [:own(:comma), :scope(given)] }
   pieces + [:own(:line), :own(:indent), :own(:rating), :rating(rating), :own(:line)]
+}
+
+fn issue_line(label: Phrase, value: [Piece]) -> List<Piece> {
+  [Piece.own(:indent), :own(label)] + value + [Piece.own(:line)]
+}
+
+pub fn progress_line(follow_up: FollowUp) -> List<Piece> {
+  found = follow_up.progress else return []
+  words: List<Piece> = match found {
+    :new => [:own(:new)]
+    :recurred => [:own(:recurred)]
+    :continuing(since) => [:own(:continuing), :date(since)]
+    :signs_remain(since) => [:own(:signs_remain), :date(since)]
+    :not_rechecked(since) => [:own(:not_rechecked), :date(since)]
+    :resolved => [:own(:resolved)]
+  }
+
+  issue_line(:progress, words)
+}
+
+// The carried rating, the action and the due date, as of the visit on `date`.
+pub fn outstanding_lines(follow_up: FollowUp, date: time.Date) -> List<Piece> {
+  var pieces = List<Piece>()
+  if follow_up.carried is some(rating) { pieces += issue_line(:carried_rating, [:rating(rating)]) }
+
+  order = follow_up.order else return pieces
+  var due: List<Piece> = [:date(order.due)]
+  if order.is_overdue_on(date) { due.push(:own(:overdue)) }
+  pieces + issue_line(:action, [:entered(order.action)]) + issue_line(:due, due)
 }
 
 pub fn share(count: Headcount) -> List<Piece> {

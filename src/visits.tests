@@ -1,0 +1,208 @@
+// Follows the example's violations through later visits, in both reports.
+import time
+import ./evidence { Source, Stance }
+import ./factory_report { FactoryReport, NamesInterviewee }
+import ./form { Entry, Form }
+import ./history { History }
+import ./inspector_report
+import ./remedy { Remedy }
+
+const example: [u8] = embed "../examples/lotus.json"
+
+fn january() -> Form {
+  var entered = Form.parse(example)
+  entered.questions[0].remedy = Remedy { action: "Make overtime voluntary.", days: 30 }
+  entered.questions[1].remedy = Remedy { action: "Unlock the east door.", days: 1 }
+  entered.questions[2].remedy = Remedy { action: "Treat members equally.", days: 14 }
+  entered
+}
+
+fn february(evidence: List<Entry>) -> Form {
+  Form { ..january(), date: time.Date { year: 2027, month: 2, day: 4 }, evidence }
+}
+
+fn march(evidence: List<Entry>) -> Form {
+  Form { ..january(), date: time.Date { year: 2027, month: 3, day: 1 }, evidence }
+}
+
+fn answers(question: Str, shows: Stance, workers: [Str]) -> List<Entry> {
+  workers.map(worker => Entry { question, source: :interview(worker), shows })
+}
+
+fn exits_seen(shows: Stance, department: Str) -> List<Entry> {
+  [Entry { question: "exits", source: :observation, department: Text(department), shows }]
+}
+
+fn for_inspector(forms: [Form]) -> Text { inspector_report.render_history(History.of(forms)) }
+fn for_factory(forms: [Form]) -> Text { FactoryReport.of_history(History.of(forms)).render() }
+
+type Reader = inspector | factory
+
+fn Reader.report(self, forms: [Form]) -> Text {
+  if self == :inspector { for_inspector(forms) } else { for_factory(forms) }
+}
+
+// Runs the test for each report, and with the forms in each order.
+fn each_report(forms: [Form]) -> Text {
+  each(Reader.all).report(if each(true, false) { copy forms } else { forms.reversed() })
+}
+
+// Returns the lines from an issue's rating to its due date, which both reports have.
+fn lines_on(report: Str, id: Str) -> List<Text> {
+  section = report.split_text("\n\n").first_where(part => part.starts_with("[{id}] "))
+    else panic("no such issue")
+  labels = ["Rating", "Progress", "Carried rating", "Action", "Due"]
+  section.lines()
+    .filter(line => labels.any(label => line.starts_with("  {label}: ")))
+    .map(line => Text(line.trim()))
+}
+
+test "with one form, an established issue gains its action and due date, and nothing else changes" {
+  reader = each(Reader.all)
+  overtime = "  Rating: high\n  Action: Make overtime voluntary.\n  Due: 2027-02-04\n"
+  exits = "  Rating: critical\n  Action: Unlock the east door.\n  Due: 2027-01-06\n"
+  before = reader.report([Form.parse(example)])
+  expect not before.contains("Progress:") and not before.contains("Open issues:")
+  expect reader.report([january()])
+    == before.replace("  Rating: high\n", overtime).replace("  Rating: critical\n", exits)
+}
+
+test "a remedy of 0 days is due at the visit, and isn't overdue yet" {
+  var entered = january()
+  entered.questions[1].remedy = Remedy { action: "Unlock it.", days: 0 }
+  expect lines_on(each_report([entered]), "exits")
+    == ["Rating: critical", "Action: Unlock it.", "Due: 2027-01-05"]
+}
+
+fn clean_records() -> List<Entry> {
+  ["overtime", "exits"].flat_map(
+    question => ["Sewing", "Cutting", "Boiler room"].map(name => Entry {
+      question,
+      source: :management_record,
+      department: Text(name),
+      shows: :compliance,
+    })
+  )
+}
+
+test "management's records of compliance leave an issue open, with its rating" {
+  forms = [january(), february(clean_records())]
+  report = each_report(forms)
+  expect report.contains("""
+    Issues: 0 established, 0 suspected, 4 unsupported
+    Overall rating: critical
+    Open issues: 2 (1 overdue)
+
+    """)
+  expect lines_on(report, "overtime") == [
+    "Rating: no finding",
+    "Progress: not rechecked, open since 2027-01-05",
+    "Carried rating: high",
+    "Action: Make overtime voluntary.",
+    "Due: 2027-02-04",
+  ]
+  expect for_factory(forms).contains("""
+
+    [exits] Are emergency exits unlocked?
+      Finding: unsupported
+      Rating: no finding
+      Progress: not rechecked, open since 2027-01-05
+      Carried rating: critical
+      Action: Unlock the east door.
+      Due: 2027-01-06, overdue
+
+    [union]
+    """)
+}
+
+fn all_put_right() -> Form {
+  february(
+    exits_seen(:compliance, "Cutting") + answers("overtime", :compliance, ["W01", "W02", "W09"])
+  )
+}
+
+test "an issue that's rechecked is resolved" {
+  report = each_report([january(), all_put_right()])
+  expect report.contains("Overall rating: no finding\nOpen issues: 0 (0 overdue)\n")
+  expect lines_on(report, each("overtime", "exits")) == ["Rating: no finding", "Progress: resolved"]
+  expect not report.contains("Missing:")
+}
+
+test "the inspector alone is told what a recheck lacked" {
+  exhibit = "an observation or other document showing compliance in Cutting"
+  (id, evidence, missing) = each(
+    ("exits", exits_seen(:compliance, "Sewing"), exhibit),
+    ("overtime", answers("overtime", :compliance, ["W01", "W02", "W03"]), "an answer from Cutting"),
+    (
+      "overtime",
+      answers("overtime", :compliance, ["W01", "W01", "W09"]),
+      "answers from at least 3 workers",
+    ),
+    ("overtime", [], "answers from at least 3 workers; an answer from Cutting, Sewing"),
+  )
+  forms = [january(), february(evidence)]
+  progress = "Progress: not rechecked, open since 2027-01-05"
+  expect lines_on(each_report(forms), id).has(progress)
+  expect for_inspector(forms).contains("  {progress}\n  Missing: {missing}\n  Carried rating: ")
+  expect not for_factory(forms).contains("Missing") and not for_factory(forms).contains("Cutting")
+}
+
+fn little_put_right() -> Form {
+  var entered = february(
+    answers("overtime", :violation, ["W01"])
+      + answers("overtime", :compliance, ["W02", "W09"])
+      + exits_seen(:violation, "Sewing")
+      + answers("union", :violation, ["W01", "W02", "W03"])
+  )
+  entered.questions[1].remedy = Remedy { action: "Unlock the east door.", days: 60 }
+  entered
+}
+
+test "signs remain of one issue, another continues, and a third is new" {
+  report = each_report([january(), little_put_right()])
+  expect report.contains("Open issues: 3 (1 overdue)\n") and not report.contains("Missing:")
+  expect lines_on(report, "overtime")[..3] == [
+    "Rating: follow up",
+    "Progress: signs remain, open since 2027-01-05",
+    "Carried rating: high",
+  ]
+  expect lines_on(report, "exits")[1..] == [
+    "Progress: continuing, open since 2027-01-05",
+    "Action: Unlock the east door.",
+    "Due: 2027-01-06, overdue",
+  ]
+  expect lines_on(report, "union")[1..]
+    == ["Progress: new", "Action: Treat members equally.", "Due: 2027-02-18"]
+}
+
+test "a resolved issue that comes back has recurred, and has a new due date" {
+  report = each_report([january(), all_put_right(), march(exits_seen(:violation, "Cutting"))])
+  expect lines_on(report, "exits")[1..]
+    == ["Progress: recurred", "Action: Unlock the east door.", "Due: 2027-03-02"]
+  expect lines_on(report, "overtime") == ["Rating: no finding"]
+}
+
+test "every department where a violation was seen since it opened has to be rechecked" {
+  sewing = exits_seen(:compliance, "Sewing")
+  (evidence, progress, summary) = each(
+    (sewing, "not rechecked, open since 2027-01-05", "critical\nOpen issues: 3 (3 overdue)"),
+    (sewing + exits_seen(:compliance, "Cutting"), "resolved", "high\nOpen issues: 2 (2 overdue)"),
+  )
+  report = each_report([january(), little_put_right(), march(evidence)])
+  expect lines_on(report, "exits").has("Progress: {progress}")
+  expect report.contains("Overall rating: {summary}\n")
+}
+
+test "a factory, a question and a department match across visits in any spelling" {
+  var later = february(exits_seen(:compliance, "Cutting"))
+  later.factory = "LOTUS GARMENT CO"
+  later.questions[1].id = "EXITS"
+  later.departments[1].name = "cutting."
+  expect lines_on(each_report([january(), later]), "EXITS").has("Progress: resolved")
+}
+
+test "a department that two visits spelled differently is missing once" {
+  var later = february(exits_seen(:violation, "Cutting"))
+  later.departments[1].name = "CUTTING"
+  expect for_inspector([january(), later, march([])]).contains("showing compliance in Cutting\n")
+}
