@@ -53,6 +53,7 @@ pub type Rating = verdict.Rating
 pub type History = history.History
 pub type Refusal = history.Refusal
 pub type Standing = progress.Standing
+pub type UnlistedIssue = history.UnlistedIssue
 pub type CarriedRating = progress.CarriedRating
 pub type Progress = progress.Progress
 pub type Need = recheck.Need
@@ -69,6 +70,7 @@ pub fn render_history_for_inspector(visits: History) -> Text {
 pub type FactoryReport = factory_report.FactoryReport
 pub type NamesInterviewee = factory_report.NamesInterviewee
 pub type Finding = factory_report.Finding
+pub type UnlistedFinding = factory_report.UnlistedFinding
 pub type FollowUp = progress.FollowUp
 pub type FactoryVerdict = factory_verdict.FactoryVerdict
 pub type StatedRating = verdict.StatedRating

@@ -11,6 +11,7 @@ import ./progress { FollowUp }
 import ./verdict { Scope, StatedRating, worst }
 import ./wording {
   Piece, heading, open_issues_line, outstanding_lines, printed, progress_line, share, summary,
+  title,
 }
 
 pub data Finding {
@@ -22,12 +23,16 @@ pub data Finding {
   workers: Breakdown?,
 }
 
+// An open issue that the latest form leaves out.
+pub data UnlistedFinding { id: Text, question: Text, follow_up: FollowUp }
+
 pub type FactoryReport {
   pub readonly factory: Text,
   pub readonly date: time.Date,
   pub readonly minimum_group: GroupSize,
   pub readonly has_earlier_visits: Bool,
   pub readonly findings: List<Finding>,
+  pub readonly unlisted: List<UnlistedFinding>,
 }
 
 // `passage` would have gone to the factory. This failure is for the inspector's eyes only.
@@ -117,6 +122,11 @@ fn draft(visits: History) -> FactoryReport {
       inspected.issues.size,
       at => Finding.of(inspected.issues[at], inspected.minimum_group, standings[at].for_factory()),
     ),
+    unlisted: visits.unlisted().map(issue => UnlistedFinding {
+      id: issue.id,
+      question: issue.question,
+      follow_up: issue.standing.for_factory(),
+    }),
   }
 }
 
@@ -163,7 +173,9 @@ pub fn FactoryReport.of_history(visits: History) -> FactoryReport fails NamesInt
   report
 }
 
-fn FactoryReport.follow_ups(self) -> List<FollowUp> { @findings.map(finding => finding.follow_up) }
+fn FactoryReport.follow_ups(self) -> List<FollowUp> {
+  @findings.map(finding => finding.follow_up) + @unlisted.map(finding => finding.follow_up)
+}
 
 pub fn FactoryReport.overall_rating(self) -> StatedRating {
   carried = @follow_ups().filter_map(found => found.carried)
@@ -186,6 +198,10 @@ fn FactoryReport.pieces(self) -> List<Piece> {
   if @has_earlier_visits { pieces += open_issues_line(@follow_ups(), @date) }
   for finding in @findings {
     pieces += finding.pieces(@follow_up_lines(finding.follow_up))
+  }
+
+  for finding in @unlisted {
+    pieces += title(finding.id, finding.question) + @follow_up_lines(finding.follow_up)
   }
 
   pieces

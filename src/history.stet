@@ -1,7 +1,7 @@
 // The visits to one factory, in order of date.
 import time
 import ./form { Form }
-import ./inspection { Inspection, Problem }
+import ./inspection { Inspection, Issue, Problem }
 import ./names { NameKey }
 import ./progress { Case, Sighting, Standing }
 
@@ -48,19 +48,46 @@ pub fn History.interviewees(self) -> List<Text> {
   listed.keys()
 }
 
+fn sightings_at(visit: Inspection) -> List<Sighting> {
+  List.filled_by(visit.issues.size, position => Sighting {
+    issue: visit.issues[position],
+    date: visit.date,
+    minimum: visit.minimum_group,
+    position,
+  })
+}
+
 // Returns what the earlier visits found on each question, in order of date.
 fn History.trails(self) -> Map<NameKey, List<Sighting>> {
-  @earlier
-    .flat_map(visit => visit.issues.map(issue => Sighting {
-      issue,
-      date: visit.date,
-      minimum: visit.minimum_group,
-    }))
-    .group_by(seen => names.key(seen.issue.id))
+  @earlier.flat_map(sightings_at).group_by(seen => names.key(seen.issue.id))
 }
 
 // Returns one for each of the latest visit's issues.
 pub fn History.standings(self) -> List<Standing> {
   trails = @trails()
   @latest.issues.map(issue => Case.of(trails.get(names.key(issue.id)) else []).standing(issue))
+}
+
+// An open issue that the latest form leaves out, with its last id and wording.
+pub data UnlistedIssue { id: Text, question: Text, standing: Standing }
+
+// These are in the order that they opened.
+pub fn History.unlisted(self) -> List<UnlistedIssue> {
+  listed = Set.of(@latest.issues.map(issue => names.key(issue.id)))
+  var found = List<((time.Date, Int), UnlistedIssue)>()
+  for key, trail in @trails() {
+    if listed.has(key) { continue }
+
+    case = Case.of(trail)
+    opened = case.open.first() else continue
+    Issue { id, question, .. } = trail[trail.size - 1].issue
+    found.push(
+      (
+        (opened.date, opened.position),
+        UnlistedIssue { id, question, standing: case.standing_if_unlisted() },
+      )
+    )
+  }
+
+  found.sorted_by(((opened, _)) => opened).map(((_, issue)) => issue)
 }

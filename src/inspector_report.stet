@@ -10,6 +10,7 @@ import ./recheck { Need }
 import ./verdict { EstablishedWhen, Verdict, WidespreadWhen, worst }
 import ./wording {
   heading, one_line, open_issues_line, outstanding_lines, printed, progress_line, share, summary,
+  title,
 }
 
 pub fn render(take inspected: Inspection) -> Text { render_history(History.of_one(inspected)) }
@@ -19,7 +20,9 @@ pub fn render_history(visits: History) -> Text {
   verdicts = inspected.issues.map(issue => issue.verdict())
   statuses = verdicts.map(found => found.status)
   standings = visits.standings()
+  unlisted = visits.unlisted()
   follow_ups = standings.map(standing => standing.for_inspector())
+    + unlisted.map(issue => issue.standing.for_inspector())
   carried = follow_ups.filter_map(found => found.carried?.lowest())
   overall = worst(verdicts.map(found => found.rating) + carried)
   var report =
@@ -34,6 +37,10 @@ pub fn render_history(visits: History) -> Text {
     report += printed(heading(issue.id, issue.question, status, scope, :exactly(rating)))
     report += render_standing(standings[at], visits)
     report += render_evidence(issue)
+  }
+
+  for issue in unlisted {
+    report += printed(title(issue.id, issue.question)) + render_standing(issue.standing, visits)
   }
 
   report

@@ -7,8 +7,8 @@ import ./recheck { Need, needs_of, unmet }
 import ./remedy { Order }
 import ./verdict { Rating, StatedRating }
 
-// An issue as one visit found it.
-pub data Sighting { issue: read Issue, date: time.Date, minimum: GroupSize }
+// An issue as one visit found it. `position` is its place among that form's questions.
+pub data Sighting { issue: read Issue, date: time.Date, minimum: GroupSize, position: Int = 0 }
 
 pub type Progress =
   | new
@@ -87,21 +87,38 @@ pub fn Case.of(trail: [Sighting]) -> Case {
 
 fn Case.carried(self) -> CarriedRating? { @open.last()?.rating() }
 
+// The first remedy stands, so that a later visit can't put the deadline off.
+fn Case.order(self) -> Order? {
+  @open.first_where(seen => seen.issue.order is not none)?.issue.order
+}
+
+fn Case.not_rechecked(self, since: time.Date, take missing: List<Need>) -> Standing {
+  Standing { progress: :not_rechecked(since), missing, carried: @carried(), order: @order() }
+}
+
 pub fn Case.standing(self, now: Issue) -> Standing {
   status = now.verdict().status
-  opened = @open.first() else {
+  since = @open.first()?.date else {
     if status != :established { return Standing {} }
     return Standing { progress: if @was_resolved { :recurred } else { :new }, order: now.order }
   }
 
-  order = @open.first_where(seen => seen.issue.order is not none)?.issue.order
   match status {
-    :established => Standing { progress: :continuing(opened.date), order: order else now.order }
-    :suspected => Standing { progress: :signs_remain(opened.date), carried: @carried(), order }
+    :established => Standing { progress: :continuing(since), order: @order() else now.order }
+    :suspected => Standing { progress: :signs_remain(since), carried: @carried(), order: @order() }
     :unsupported => {
       missing = unmet(@needs, now.evidence)
-      if missing.is_empty() { return Standing { progress: :resolved } }
-      Standing { progress: :not_rechecked(opened.date), missing, carried: @carried(), order }
+      if missing.is_empty() {
+        Standing { progress: :resolved }
+      } else {
+        @not_rechecked(since, missing)
+      }
     }
   }
+}
+
+// A visit that leaves the question out has rechecked nothing.
+pub fn Case.standing_if_unlisted(self) -> Standing {
+  since = @open.first()?.date else return Standing {}
+  @not_rechecked(since, unmet(@needs, []))
 }

@@ -206,3 +206,129 @@ test "a department that two visits spelled differently is missing once" {
   later.departments[1].name = "CUTTING"
   expect for_inspector([january(), later, march([])]).contains("showing compliance in Cutting\n")
 }
+
+test "an open issue stays in both reports when the latest form leaves it out" {
+  forms = [january(), Form { ..february([]), questions: [] }]
+  summary = """
+    Issues: 0 established, 0 suspected, 0 unsupported
+    Overall rating: critical
+    Open issues: 2 (1 overdue)
+
+    """
+  sections = """
+
+    [overtime] Is overtime voluntary?
+      Progress: not rechecked, open since 2027-01-05
+      Missing: answers from at least 3 workers; an answer from Cutting, Sewing
+      Carried rating: high
+      Action: Make overtime voluntary.
+      Due: 2027-02-04
+
+    [exits] Are emergency exits unlocked?
+      Progress: not rechecked, open since 2027-01-05
+      Missing: an observation or other document showing compliance in Cutting
+      Carried rating: critical
+      Action: Unlock the east door.
+      Due: 2027-01-06, overdue
+
+    """
+  expect for_inspector(forms).ends_with(summary + sections)
+
+  told = sections.lines().filter(line => not line.contains("Missing:")).join("\n") + "\n"
+  expect for_factory(forms).ends_with(summary + told)
+}
+
+fn titles(report: Str) -> List<Text> {
+  report.lines().filter(line => line.starts_with("[")).map(line => Text(line))
+}
+
+test "unlisted issues come last, in the order that they opened, with their last id and wording" {
+  var second = february(
+    answers("overtime", :compliance, ["W01", "W02", "W09"])
+      + answers("union", :violation, ["W01", "W02", "W03"])
+      + answers("age", :violation, ["W01", "W02", "W03"])
+  )
+  second.questions.reverse()
+  second.questions[2] = form.Question { id: "EXITS", text: "Can all get out?", severity: :minor }
+
+  var third = march([])
+  third.questions = [form.Question { id: "heat", text: "Is it cool?", severity: :minor }]
+  expect titles(each_report([january(), second, third])) == [
+    "[heat] Is it cool?",
+    "[EXITS] Can all get out?",
+    "[age] Are all workers of legal age?",
+    "[union] Are union members treated equally?",
+  ]
+}
+
+fn january_with_sok_dara() -> Form {
+  var entered = january()
+  entered.departments[0].interviewees.push("Sok Dara")
+  entered
+}
+
+test "a later question can't name an earlier visit's interviewee" {
+  var later = february([])
+  later.questions[3].text = "Was Sok Dara paid?"
+  forms = [january_with_sok_dara(), later]
+  expect for_factory(forms) fails NamesInterviewee { worker: "Sok Dara", .. }
+  expect for_inspector(forms).contains("Was Sok Dara paid?")
+}
+
+test "an action that names an interviewee stops the factory's version only if it's printed" {
+  var entered = january_with_sok_dara()
+  at = each(0, 2)  // Overtime is established, and union is only suspected.
+  entered.questions[at].remedy = Remedy { action: "Repay Sok Dara.", days: 30 }
+  expect for_inspector([entered]).contains("Repay Sok Dara.") == (at == 0)
+  if at == 0 {
+    expect for_factory([entered]) fails NamesInterviewee { worker: "Sok Dara", .. }
+  } else {
+    expect for_factory([entered]) == for_factory([january()])
+  }
+}
+
+test "an unlisted issue's id, wording and action can't name a later visit's interviewee" {
+  var later = Form { ..february([]), questions: [] }
+  worker = each("Exits", "Emergency", "East")
+  later.departments[0].interviewees.push(worker)
+  var first = january()
+  first.questions[1].text = "Is the emergency door unlocked?"
+  expect for_factory([first, later]) fails NamesInterviewee { worker, .. }
+}
+
+test "an action can't forge a line" {
+  var entered = january()
+  entered.questions[1].remedy = Remedy { action: "Unlock it.\n  Due: never\u{1b}", days: 1 }
+  expect lines_on(each_report([entered]), "exits")[1..]
+    == ["Action: Unlock it. Due: never\u{fffd}", "Due: 2027-01-06"]
+}
+
+// Sewing has ten workers, and the boiler room has one. All answer, and these report.
+fn survey(reporting: [Str]) -> Form {
+  workers = List.filled_by(11, n => "W{(n + 1).zero_pad(2)}")
+  var entered = Form.parse(example)
+  entered.departments = [
+    form.Department { name: "Sewing", interviewees: workers[..10] },
+    form.Department { name: "Boiler room", interviewees: workers[10..] },
+  ]
+  entered.questions.truncate(1)
+  entered.evidence = workers.flat_map(
+    id => answers("overtime", if reporting.has(id) { :violation } else { :compliance }, [id])
+  )
+  entered
+}
+
+test "neither a carried rating nor a recheck shows whether a department's only worker spoke" {
+  (spoke, kept_quiet) = (survey(["W01", "W02", "W03", "W11"]), survey(["W01", "W02", "W03", "W04"]))
+  var later = Form { ..spoke, date: february([]).date, evidence: [] }
+  expect lines_on(for_inspector([spoke, later]), "overtime").has("Carried rating: high")
+
+  told = for_factory([spoke, later])
+  expect told.contains("Overall rating: at least medium\n")
+  expect told.ends_with("  Carried rating: at least medium\n")
+  expect told == for_factory([kept_quiet, later])
+
+  later.evidence = answers("overtime", :compliance, ["W05", "W06", "W07"])
+  expect lines_on(each_report([each(spoke, kept_quiet), later]), "overtime")
+    .has("Progress: resolved")
+}

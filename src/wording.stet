@@ -109,6 +109,10 @@ pub fn open_issues_line(follow_ups: [FollowUp], date: time.Date) -> List<Piece> 
   ]
 }
 
+pub fn title(id: Str, question: Str) -> List<Piece> {
+  [:own(:line), :own(:before_id), :entered(id), :own(:after_id), :entered(question), :own(:line)]
+}
+
 pub fn heading(
   id: Str,
   question: Str,
@@ -116,8 +120,7 @@ pub fn heading(
   scope: Scope?,
   rating: StatedRating,
 ) -> List<Piece> {
-  var pieces: List<Piece> = [:own(:line), :own(:before_id), :entered(id), :own(:after_id)]
-  pieces += [:entered(question), :own(:line)]
+  var pieces = title(id, question)
   pieces += [:own(:indent), :own(:finding), :status(status)]
   if scope is some(given) { pieces += [:own(:comma), :scope(given)] }
   pieces + [:own(:line), :own(:indent), :own(:rating), :rating(rating), :own(:line)]
