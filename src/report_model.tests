@@ -8,29 +8,35 @@ import ./inspection { Inspection }
 import ./inspector_report
 import ./verdict { EstablishedWhen, Percent, Severity, Standard, WidespreadWhen }
 
-const departments: List<Text> = ["Boiler", "Cutting", "Packing", "Sewing"]
+pub const departments: List<Text> = ["Boiler", "Cutting", "Packing", "Sewing"]
 const staff = 10  // in each department
 
-type Place = Int where 0 <= it < 4
-type Seat = Int where 0 <= it < staff
-type Few = Int where 1 <= it <= 3
-type Quorum = Int where 1 <= it <= 8
-type Minimum = Int where 2 <= it <= 3
-type Origin = worker | inspector | management | outsider
+pub type Place = Int where 0 <= it < 4
+pub type Seat = Int where 0 <= it < staff
+pub type Few = Int where 1 <= it <= 3
+pub type Quorum = Int where 1 <= it <= 8
+pub type Minimum = Int where 2 <= it <= 3
+pub type Origin = worker | inspector | management | outsider
 
 // A worker is known by a place and a seat. Other origins ignore the seat.
-data Fact { origin: Origin, place: Place, seat: Seat, shows: Stance, is_respelled: Bool = false }
+pub data Fact {
+  origin: Origin,
+  place: Place,
+  seat: Seat,
+  shows: Stance,
+  is_respelled: Bool = false,
+}
 
-data Bar { workers: Quorum, percent: Percent, spread: Few }
-data Rules { established: Bar, widespread: Bar, seen_is_enough: Bool, admitted_is_enough: Bool }
+pub data Bar { workers: Quorum, percent: Percent, spread: Few }
+pub data Rules { established: Bar, widespread: Bar, seen_is_enough: Bool, admitted_is_enough: Bool }
 
 // Generated facts alone are seldom enough for a breakdown, so a topic may add a crowd.
-type Answers = Int where 0 <= it <= 5
-data Crowd { reporting: Answers, denying: Answers }
-data Topic { severity: Severity, rules: Rules?, facts: List<Fact>, crowds: [Crowd; 4]? }
+pub type Answers = Int where 0 <= it <= 5
+pub data Crowd { reporting: Answers, denying: Answers }
+pub data Topic { severity: Severity, rules: Rules?, facts: List<Fact>, crowds: [Crowd; 4]? }
 type Topics = List<Topic> where it.size <= 3
 
-fn Topic.all_facts(self) -> List<Fact> {
+pub fn Topic.all_facts(self) -> List<Fact> {
   var facts = copy @facts
   crowds = @crowds else return facts
   for place, crowd in crowds {
@@ -78,7 +84,7 @@ fn Fact.entry(self, topic: Int) -> Entry {
   }
 }
 
-fn form_for(topics: [Topic], rules: Rules, minimum: Minimum, seed: u64) -> Form {
+pub fn form_for(topics: [Topic], rules: Rules, minimum: Minimum, seed: u64) -> Form {
   var entered = Form {
     factory: "Lotus",
     date: time.Date { year: 2027, month: 1, day: 5 },
@@ -111,9 +117,9 @@ fn form_for(topics: [Topic], rules: Rules, minimum: Minimum, seed: u64) -> Form 
   entered
 }
 
-data Count { reporting: Int, asked: Int }
+pub data Count { reporting: Int, asked: Int }
 
-fn count(facts: [Fact], places: [Int]) -> Count {
+pub fn count(facts: [Fact], places: [Int]) -> Count {
   var found = Count { reporting: 0, asked: 0 }
   for place in places {
     there = facts.filter(fact => fact.origin == :worker and fact.place == place)
@@ -126,7 +132,7 @@ fn count(facts: [Fact], places: [Int]) -> Count {
   found
 }
 
-const everywhere: List<Int> = [0, 1, 2, 3]
+pub const everywhere: List<Int> = [0, 1, 2, 3]
 
 fn Count.reaches(self, bar: Bar) -> Bool {
   @reporting >= bar.workers and @reporting * 100 / @asked >= bar.percent
@@ -139,7 +145,7 @@ fn Count.hides_everyone(self, minimum: Int) -> Bool {
 const ratings = [["low", "medium"], ["medium", "high"], ["critical", "critical"]]
 
 // Returns the inspector's words for the finding and for the rating.
-fn model_verdict(facts: [Fact], rules: Rules, severity: Severity) -> (Text, Text) {
+pub fn model_verdict(facts: [Fact], rules: Rules, severity: Severity) -> (Text, Text) {
   signs = facts.filter(fact => fact.shows == :violation)
   if signs.is_empty() { return ("unsupported", "no finding") }
 
@@ -160,7 +166,7 @@ fn model_verdict(facts: [Fact], rules: Rules, severity: Severity) -> (Text, Text
 }
 
 // The same for the factory, which is shown `rows` rows.
-fn model_told(facts: [Fact], rules: Rules, severity: Severity, rows: Int) -> (Text, Text) {
+pub fn model_told(facts: [Fact], rules: Rules, severity: Severity, rows: Int) -> (Text, Text) {
   (finding, rating) = model_verdict(facts, rules, severity)
   status = finding.cut(',').0
   exhibits = facts.filter(fact => fact.origin != :worker and fact.shows == :violation)
@@ -175,13 +181,13 @@ fn model_told(facts: [Fact], rules: Rules, severity: Severity, rows: Int) -> (Te
   (status, ["at least low", "at least medium", "critical"][Int(severity)])
 }
 
-fn model_worst(given: [Text]) -> Text {
+pub fn model_worst(given: [Text]) -> Text {
   ["critical", "high", "medium", "low", "follow up"].first_where(
     rating => given.any(found => found.trim_prefix("at least ") == rating)
   ) else "no finding"
 }
 
-fn model_counts(facts: [Fact], minimum: Int) -> Text {
+pub fn model_counts(facts: [Fact], minimum: Int) -> Text {
   total = count(facts, everywhere)
   if not total.hides_everyone(minimum) { return "" }
 
@@ -282,10 +288,10 @@ test "every mix of department sizes is pooled as the model says" {
   )
 }
 
-data Worker { place: Place, seat: Seat }
+pub data Worker { place: Place, seat: Seat }
 
 // Gives each of two workers all that the other said, which may be nothing.
-fn Topic.swapping(self, a: Worker, b: Worker) -> Topic {
+pub fn Topic.swapping(self, a: Worker, b: Worker) -> Topic {
   facts = @all_facts().map(fact => {
     speaker = Worker { place: fact.place, seat: fact.seat }
     if fact.origin != :worker or (speaker != a and speaker != b) { return fact }
@@ -297,7 +303,7 @@ fn Topic.swapping(self, a: Worker, b: Worker) -> Topic {
   Topic { ..self, facts, crowds: none }
 }
 
-fn rows_in(report: FactoryReport) -> List<Text> {
+pub fn rows_in(report: FactoryReport) -> List<Text> {
   report.render().lines().filter(line => line.starts_with("    ")).map(line => Text(line))
 }
 

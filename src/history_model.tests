@@ -1,0 +1,312 @@
+// Compares both reports on generated visits with a plain model, which is written from README.md.
+import random
+import time
+import ./factory_report { FactoryReport }
+import ./form { Form }
+import ./history { History }
+import ./inspection { Inspection }
+import ./inspector_report
+import ./remedy { Remedy }
+import ./report_model {
+  Fact, Minimum, Place, Rules, Topic, Worker, count, departments, everywhere, form_for,
+  model_counts, model_told, model_verdict, model_worst, rows_in,
+}
+
+type Days = Int where 0 <= it <= 3
+
+// Drawn evidence would seldom resolve anything, so it may all be turned to compliance.
+type Outcome = as_drawn | clean | clean_and_inspected
+data Round { topic: Topic, outcome: Outcome, remedy: Days? }
+
+// There are two questions, which a visit may leave out or list in either order.
+data Visit { rounds: [Round?; 2], is_reversed: Bool, rules: Rules, minimum: Minimum }
+type Visits = List<Visit> where 1 <= it.size <= 5
+
+fn Round.facts(self) -> List<Fact> {
+  if @outcome == :as_drawn { return @topic.all_facts() }
+
+  facts = @topic.all_facts().map(fact => Fact { ..fact, shows: :compliance })
+  if @outcome == :clean { return facts }
+
+  facts + everywhere.map(place => Fact { origin: :inspector, place, seat: 0, shows: :compliance })
+}
+
+fn Visit.listed(self) -> List<Int> {
+  (if @is_reversed { [1, 0] } else { [0, 1] }).filter(q => @rounds[q] is not none)
+}
+
+fn Visit.round(self, q: Int) -> Round { @rounds[q] else panic("the question is listed") }
+fn Visit.rules_for(self, q: Int) -> Rules { @round(q).topic.rules else @rules }
+
+// Visit n is on day n + 1.
+fn date_of(n: Int) -> time.Date { time.Date { year: 2027, month: 1, day: n + 1 } }
+
+fn Visit.form(self, n: Int) -> Form {
+  topics = @rounds.map(drawn => match drawn {
+    some(round) => Topic { ..round.topic, facts: round.facts(), crowds: none }
+    none => Topic { severity: :minor, rules: none, facts: [], crowds: none }
+  })
+
+  whole = form_for(topics, @rules, @minimum, 0)
+  questions = @listed().map(q => form.Question {
+    ..whole.questions[q],
+    text: "Safe at visit {n}?",
+    remedy: @round(q).remedy.map(days => Remedy { action: "Mend {n}.", days }),
+  })
+
+  Form { ..whole, date: date_of(n), questions }
+}
+
+fn forms_for(visits: [Visit]) -> List<Form> { List.filled_by(visits.size, n => visits[n].form(n)) }
+
+// Returns the words for the finding and for the rating, as that reader is given them.
+fn Visit.verdict(self, q: Int, is_factory: Bool = false) -> (Text, Text) {
+  round = @rounds[q] else return ("unlisted", "no finding")
+  (facts, severity) = (round.facts(), round.topic.severity)
+  if not is_factory { return model_verdict(facts, @rules_for(q), severity) }
+
+  rows = model_counts(facts, @minimum).lines().count(line => line.starts_with("    "))
+  model_told(facts, @rules_for(q), severity, rows)
+}
+
+fn Visit.status(self, q: Int) -> Text { @verdict(q).0.cut(',').0 }
+
+fn Visit.facts(self, q: Int) -> List<Fact> { @rounds[q]?.facts() else [] }
+
+fn lacks_exhibit(then: Visit, now: Visit, q: Int, place: Int) -> Bool {
+  then.facts(q)
+      .any(fact => fact.place == place and fact.origin != :worker and fact.shows == :violation)
+    and not now.facts(q).any(
+      fact => fact.place == place
+        and fact.origin is :inspector | :outsider
+        and fact.shows == :compliance
+    )
+}
+
+fn lacks_answers(then: Visit, now: Visit, q: Int) -> Bool {
+  asked = count(now.facts(q), everywhere).asked
+  asked < then.rules_for(q).established.workers and asked < count(then.facts(q), everywhere).asked
+}
+
+fn lacks_voice(then: Visit, now: Visit, q: Int, place: Int) -> Bool {
+  count(then.facts(q), [place]).asked >= then.minimum and count(now.facts(q), [place]).asked == 0
+}
+
+fn rechecks(then: Visit, now: Visit, q: Int) -> Bool {
+  not lacks_answers(then, now, q)
+    and everywhere.all(
+      place => not lacks_exhibit(then, now, q, place) and not lacks_voice(then, now, q, place)
+    )
+}
+
+// Returns the numbers of the visits that have established the issue since it opened.
+fn open_after(visits: [Visit], q: Int) -> List<Int> {
+  now = visits.last() else return []
+  before = open_after(visits[..visits.size - 1], q)
+  if now.status(q) == "established" { return before + [visits.size - 1] }
+  if now.status(q) == "unsupported" and before.all(n => rechecks(visits[n], now, q)) { return [] }
+
+  before
+}
+
+fn model_progress(visits: [Visit], q: Int) -> Text? {
+  earlier = visits[..visits.size - 1]
+  opened = open_after(visits, q).first() else {
+    return if open_after(earlier, q).is_empty() { none } else { "resolved" }
+  }
+
+  if opened == earlier.size {
+    return if earlier.any(visit => visit.status(q) == "established") { "recurred" } else { "new" }
+  }
+
+  words = match visits[earlier.size].status(q) {
+    "established" => "continuing"
+    "suspected" => "signs remain"
+    else => "not rechecked"
+  }
+
+  "{words}, open since {date_of(opened)}"
+}
+
+fn model_missing(open: [Visit], now: Visit, q: Int) -> Text {
+  unseen = everywhere.filter(place => open.any(then => lacks_exhibit(then, now, q, place)))
+  unheard = everywhere.filter(place => open.any(then => lacks_voice(then, now, q, place)))
+  wanted = open
+    .filter(then => lacks_answers(then, now, q))
+    .map(then => min(then.rules_for(q).established.workers, count(then.facts(q), everywhere).asked))
+
+  var parts = List<Text>()
+  if unseen.size > 0 {
+    places = unseen.map(place => departments[place]).join(", ")
+    parts.push("an observation or other document showing compliance in {places}")
+  }
+
+  if wanted.max() is some(most) {
+    parts.push("answers from at least {most.with_noun("worker", "workers")}")
+  }
+
+  if unheard.size > 0 {
+    parts.push("an answer from {unheard.map(place => departments[place]).join(", ")}")
+  }
+
+  parts.join("; ")
+}
+
+// Returns the lines that follow the issue's rating.
+fn model_follow_up(visits: [Visit], q: Int, is_factory: Bool) -> List<Text> {
+  latest = visits.size - 1
+  open = open_after(visits, q)
+  var lines = List<Text>()
+  if visits.size > 1 and model_progress(visits, q) is some(progress) {
+    lines.push("  Progress: {progress}")
+    if progress.starts_with("not rechecked") and not is_factory {
+      lines.push("  Missing: {model_missing(open.map(n => visits[n]), visits[latest], q)}")
+    }
+  }
+
+  if open.last() is some(n) and n != latest {
+    lines.push("  Carried rating: {visits[n].verdict(q, is_factory).1}")
+  }
+
+  for n in open {
+    days = visits[n].round(q).remedy else continue
+    overdue = if n + days < latest { ", overdue" } else { "" }
+    return lines + ["  Action: Mend {n}.", "  Due: {date_of(n + days)}{overdue}"]
+  }
+
+  lines
+}
+
+fn model_sections(visits: [Visit], is_factory: Bool) -> List<Text> {
+  latest = visits[visits.size - 1]
+  var lines = List<Text>()
+  for q in latest.listed() {
+    (finding, rating) = latest.verdict(q, is_factory)
+    lines += [
+      "[Q{q}] Safe at visit {visits.size - 1}?",
+      "  Finding: {finding}",
+      "  Rating: {rating}",
+    ]
+    lines += model_follow_up(visits, q, is_factory)
+  }
+
+  for n, visit in visits {
+    for q in visit.listed() {
+      if latest.rounds[q] is not none or open_after(visits, q).first() != n { continue }
+
+      last =
+        visits.find_last_where(other => other.rounds[q] is not none) else panic("it was listed")
+      lines += ["[Q{q}] Safe at visit {last}?"] + model_follow_up(visits, q, is_factory)
+    }
+  }
+
+  lines
+}
+
+fn model_lines(visits: [Visit], is_factory: Bool) -> List<Text> {
+  sections = model_sections(visits, is_factory)
+  ratings = sections.filter_map(
+    line => (line.strip_prefix("  Rating: ") else line.strip_prefix("  Carried rating: ")).map(
+      rating => Text(rating)
+    )
+  )
+  overall = model_worst(ratings)
+  if_widespread = model_worst(
+    ratings.map(
+      rating => rating.replace("at least medium", "high").replace("at least low", "medium")
+    )
+  )
+
+  var summary: List<Text> = [
+    "Overall rating: {if if_widespread == overall { "" } else { "at least " }}{overall}",
+  ]
+  if visits.size > 1 {
+    open = [0, 1].count(q => not open_after(visits, q).is_empty())
+    summary.push(
+      "Open issues: {open} ({sections.count(line => line.ends_with("overdue"))} overdue)"
+    )
+  }
+
+  summary + sections
+}
+
+const labels: List<Text> = [
+  "Overall", "Open", "[", "  Finding", "  Rating", "  Progress", "  Missing", "  Carried",
+  "  Action", "  Due",
+]
+
+// Leaves out the evidence and the counts, which report_model.tests covers.
+fn outline(report: Str) -> List<Text> {
+  report.lines()
+    .filter(line => labels.any(label => line.starts_with(label)))
+    .map(line => Text(line))
+}
+
+fn outlines(forms: [Form]) -> (List<Text>, List<Text>) {
+  visits = History.of(forms)
+  (
+    outline(inspector_report.render_history(visits)),
+    outline(FactoryReport.of_history(visits).render()),
+  )
+}
+
+test "both reports on several visits match a plain model" (visits: Visits, seed: u64) {
+  var forms = forms_for(visits), rng = random.new(seed)
+  rng.shuffle(edit forms)
+  expect outlines(forms) == (model_lines(visits, false), model_lines(visits, true))
+}
+
+test "management's records of compliance, at any visits, change no progress, rating or date" (
+  visits: Visits,
+  records: List<(u8, Place)>,
+) {
+  var forms = forms_for(visits)
+  before = outlines(forms)
+  for (n, place) in records {
+    edit entered = forms[Int(n) % visits.size]
+    for question in entered.questions {
+      entered.evidence.insert(0, form.Entry {
+        question: question.id,
+        source: :management_record,
+        department: departments[place],
+        shows: :compliance,
+      })
+    }
+  }
+
+  expect outlines(forms) == before
+}
+
+fn rows_at(entered: Form) -> List<Text> { rows_in(FactoryReport.of(Inspection.of(entered))) }
+
+// This compares all that the library hands out, and so also what a later change adds to it.
+test "a swap of two answers at any visit shows only if it changes that visit's rows" (
+  visits: Visits,
+  picks: (u8, u8),
+) {
+  forms = forms_for(visits)
+  before = FactoryReport.of_history(History.of(forms))
+  for n, visit in visits {
+    for q in visit.listed() {
+      answers = visit.facts(q).filter(fact => fact.origin == :worker)
+      reports = answers.filter(fact => fact.shows == :violation)
+      if reports.is_empty() { continue }
+
+      (a, b) = (
+        reports[Int(picks.0) % reports.size],
+        answers[answers.size - 1 - Int(picks.1) % answers.size],
+      )
+      round = visit.round(q)
+      topic = round.topic.swapping(
+        Worker { place: a.place, seat: a.seat },
+        Worker { place: b.place, seat: b.seat },
+      )
+      var other = copy visit, swapped = copy forms
+      other.rounds[q] = Round { ..round, topic }
+      swapped[n] = other.form(n)
+      if rows_at(swapped[n]) == rows_at(forms[n]) {
+        expect FactoryReport.of_history(History.of(swapped)) == before
+      }
+    }
+  }
+}
