@@ -51,7 +51,7 @@ fn combined(groups: [Group]) -> Headcount {
   }
 }
 
-spec fn evidence_in(items: [Evidence], department: Text) -> [Evidence] {
+pub spec fn evidence_in(items: [Evidence], department: Text) -> [Evidence] {
   items.filter(item => item.department == department)
 }
 
@@ -106,7 +106,7 @@ spec fn are_departments(groups: [Group], items: [Evidence]) -> Bool {
   }
 }
 
-proof fn same_items_same_count(count: Headcount, a: [Evidence], b: [Evidence]) {
+pub proof fn same_items_same_count(count: Headcount, a: [Evidence], b: [Evidence]) {
   require is_count_of(count, a)
   require (every item in a { b.has(item) }), every item in b { a.has(item) }
 

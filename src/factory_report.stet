@@ -140,7 +140,7 @@ pub fn FactoryReport.of_history(visits: History) -> FactoryReport fails NamesInt
   // Every issue is there, is true of the inspector's verdict, and has the supplied minimum.
   claim if succeeds {
     result.findings.size == inspected.issues.size and every at, finding in result.findings {
-      finding == Finding.of(inspected.issues[at], inspected.minimum_group)
+      finding == Finding.of(inspected.issues[at], inspected.minimum_group, finding.follow_up)
         and finding.id == inspected.issues[at].id
         and finding.question == inspected.issues[at].question
         and finding.verdict

@@ -4,8 +4,8 @@ import ./evidence { Evidence }
 import ./form { Department, Entry, Form, GroupSize, Question }
 import ./names { Likeness, NameKey }
 import ./reading {
-  are_issues_of, are_readings_of, belongs_to, has_good_roster, has_no_look_alikes, is_good_list,
-  is_valid, entries_on, is_about, is_reading_of, is_unambiguous, same_name,
+  are_issues_of, are_readings_of, belongs_to, can_fall_due, has_good_roster, has_no_look_alikes,
+  is_good_list, is_valid, entries_on, is_about, is_reading_of, is_unambiguous, same_name,
 }
 import ./remedy { Order }
 import ./verdict { Severity, Standard, Verdict, weigh }
@@ -245,6 +245,7 @@ pub fn Inspection.of(entered: Form) -> Inspection fails Problem {
   for at, question in entered.questions {
     invariant issues.items.size == at
     invariant is_good_list(entered.questions[..at].map(done => done.id))
+    invariant can_fall_due(entered.questions[..at], entered.date)
     invariant every n, filed in issues.items.entry_list() {
       filed.key == names.key(filed.value.id)
         and is_about(filed.value, entered.questions[n], entered)

@@ -1,6 +1,7 @@
 // Follows one issue from visit to visit.
 import time
 import ./factory_report { Finding }
+import ./factory_verdict { is_true_of }
 import ./form { GroupSize }
 import ./inspection { Issue }
 import ./recheck { Need, needs_of, unmet }
@@ -19,7 +20,11 @@ pub type Progress =
   | resolved
 
 // Each reader keeps the rating that they were given, since the inspector's could show who spoke.
-pub data CarriedRating { for_inspector: Rating, for_factory: StatedRating }
+pub type CarriedRating {
+  pub readonly for_inspector: Rating,
+  pub readonly for_factory: StatedRating,
+}
+  claim is_true_of(@for_factory, @for_inspector)
 
 fn Sighting.rating(self) -> CarriedRating {
   CarriedRating {

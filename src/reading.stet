@@ -1,5 +1,6 @@
 // What it means to read a form faithfully. Only claims and proofs use this, and it shares nothing
 // with the code that reads one, apart from how names are matched.
+import time
 import ./evidence { Evidence }
 import ./form { Department, Entry, Form, Question }
 import ./inspection { Issue }
@@ -46,6 +47,12 @@ pub spec fn is_about(issue: Issue, question: Question, entered: Form) -> Bool {
     and issue.question == question.text
     and issue.severity == question.severity
     and issue.standard == (question.standard else entered.standard)
+    and match question.remedy {
+      some(remedy) => issue.order is some(order)
+        and order.action == remedy.action
+        and order.due.day_number() == entered.date.day_number() + remedy.days
+      none => issue.order is none
+    }
 }
 
 // Each question has one issue, which holds every entry on that question and no other.
@@ -106,11 +113,21 @@ pub spec fn has_no_look_alikes(departments: [Department]) -> Bool {
   }
 }
 
-// A form is valid if it lists each name once, and every entry goes with names that it lists.
+const last_day = time.Date { year: 9999, month: 12, day: 31 }.day_number()
+
+pub spec fn can_fall_due(questions: [Question], date: time.Date) -> Bool {
+  every question in questions {
+    if question.remedy is some(remedy) { date.day_number() + remedy.days <= last_day }
+  }
+}
+
+// A form is valid if it lists each name once, every entry goes with names that it lists, and each
+// remedy has a date to fall due on.
 pub spec fn is_valid(entered: Form) -> Bool {
   has_good_roster(entered.departments)
     and has_no_look_alikes(entered.departments)
     and is_good_list(entered.questions.map(question => question.id))
+    and can_fall_due(entered.questions, entered.date)
     and every entry in entered.evidence {
       (any question in entered.questions { same_name(entry.question, question.id) })
         and any department in entered.departments { belongs_to(entry, department) }

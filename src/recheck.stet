@@ -1,5 +1,7 @@
 // What a later visit has to cover before it can resolve an issue.
+import ./disclosure { evidence_in, same_items_same_count }
 import ./evidence { Evidence, by_department, count_workers }
+import ./following { is_met, is_needed }
 import ./form { GroupSize }
 import ./inspection { Issue }
 import ./names { NameKey }
@@ -12,25 +14,52 @@ pub type Need =
 // This must go by who was asked, and never by what they said. The factory is told whether these
 // were met, so a need to return to where a worker complained would give that worker away.
 pub fn needs_of(then: Issue, minimum: GroupSize) -> List<Need> {
+  claim every need: Need { result.has(need) == is_needed(need, then, minimum) }
+
   answered = count_workers(then.evidence).asked()
   var needs: List<Need> = [:answers(min(then.standard.established.workers, answered))]
-  for department, there in by_department(then.evidence) {
+  departments = by_department(then.evidence)
+  for department, there in departments {
+    invariant every need in needs { is_needed(need, then, minimum) }
+    invariant needs.has(:answers(min(then.standard.established.workers, answered)))
+    invariant every done, _ in departments {
+      _rest.has(done) or every need in [Need.exhibit(done), :voice(done)] {
+        if is_needed(need, then, minimum) { needs.has(need) }
+      }
+    }
+
     if there.any(item => item.source is not :interview(_) and item.shows == :violation) {
       needs.push(:exhibit(department))
     }
 
-    if count_workers(there).asked() >= minimum { needs.push(:voice(department)) }
+    workers = count_workers(there)
+    proof same_items_same_count(workers, there, evidence_in(then.evidence, department))
+    if workers.asked() >= minimum { needs.push(:voice(department)) }
+  }
+
+  prove every department: Text {
+    if is_needed(:voice(department), then, minimum) { departments.has(department) }
+  } by {
+    prove if not departments.has(department) { evidence_in(then.evidence, department).is_empty() }
   }
 
   needs
 }
 
 fn departments_of(items: [Evidence]) -> Set<NameKey> {
+  claim every key: NameKey {
+    result.has(key) == any item in items { names.key(item.department) == key }
+  }
+
   Set.of(Set.of(items.map(item => item.department[..])).map(name => names.key(name)))
 }
 
 // Management's own records meet no need.
 pub fn unmet(needs: [Need], now: [Evidence]) -> List<Need> {
+  claim every need: Need {
+    result.has(need) == (needs.has(need) and not is_met(need, now))
+  }
+
   answered = count_workers(now).asked()
   heard = departments_of(now.filter(item => item.source is :interview(_)))
   cleared = departments_of(
