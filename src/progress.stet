@@ -1,7 +1,12 @@
 // Follows one issue from visit to visit.
 import time
+import ./evidence { Evidence }
 import ./factory_report { Finding }
 import ./factory_verdict { is_true_of }
+import ./following {
+  establishes, is_first_order, is_met, is_needed, is_needed_by_any, one_more_visit, open_after,
+  resolves,
+}
 import ./form { GroupSize }
 import ./inspection { Issue }
 import ./recheck { Need, needs_of, unmet }
@@ -67,19 +72,38 @@ pub type Case {
   needs: List<Need>,  // all that those visits call for
   was_resolved: Bool,
 }
+  claim every need: Need { @needs.has(need) == is_needed_by_any(need, @open) }
+
+fn are_met(needs: Set<Need>, now: [Evidence]) -> Bool {
+  claim result == every need in needs { is_met(need, now) }
+
+  unmet(needs.keys(), now).is_empty()
+}
 
 // `trail` is in order of date.
 pub fn Case.of(trail: [Sighting]) -> Case {
+  claim result.open == open_after(trail)
+  claim if result.open.is_empty() {
+    result.was_resolved == any seen in trail { establishes(seen) }
+  }
+
   var open = List<Sighting>(), needs = Set<Need>(), was_resolved = false
-  for seen in trail {
+  for at, seen in trail {
+    invariant open == open_after(trail[..at])
+    invariant every need: Need { needs.has(need) == is_needed_by_any(need, open) }
+    invariant (was_resolved or not open.is_empty()) == any done in trail[..at] { establishes(done) }
+
+    proof one_more_visit(trail, at)
+    prove resolves(seen.issue, open)
+      == (seen.issue.verdict().status == :unsupported
+        and every need in needs { is_met(need, seen.issue.evidence) })
     match seen.issue.verdict().status {
       :established => {
         open.push(seen)
         needs.extend(needs_of(seen.issue, seen.minimum))
       }
       :suspected => {}
-      :unsupported => if not open.is_empty()
-          and unmet(needs.keys(), seen.issue.evidence).is_empty() {
+      :unsupported => if not open.is_empty() and are_met(needs, seen.issue.evidence) {
         open = []
         needs = Set()
         was_resolved = true
@@ -101,7 +125,50 @@ fn Case.not_rechecked(self, since: time.Date, take missing: List<Need>) -> Stand
   Standing { progress: :not_rechecked(since), missing, carried: @carried(), order: @order() }
 }
 
+// True if each reader is given the rating that they were at the last of these visits.
+spec fn is_carried_from(carried: CarriedRating?, open: [Sighting]) -> Bool {
+  carried is some(rating)
+    and open.last() is some(then)
+    and rating.for_inspector == then.issue.verdict().rating
+    and rating.for_factory == Finding.of(then.issue, then.minimum).verdict.rating
+}
+
 pub fn Case.standing(self, now: Issue) -> Standing {
+  spec found = now.verdict().status
+  spec stays_open = not @open.is_empty() and not resolves(now, @open)
+  claim if @open.is_empty() {
+    (result.progress == :new) == (found == :established and not @was_resolved)
+      and (result.progress == :recurred) == (found == :established and @was_resolved)
+      and (result.progress is none) == (found != :established)
+  } else {
+    (result.progress == :continuing(@open[0].date)) == (found == :established)
+      and (result.progress == :signs_remain(@open[0].date)) == (found == :suspected)
+      and (result.progress == :not_rechecked(@open[0].date))
+        == (found == :unsupported and stays_open)
+      and (result.progress == :resolved) == not stays_open
+  }
+
+  claim if stays_open and found != :established {
+    is_carried_from(result.carried, @open)
+  } else {
+    result.carried is none
+  }
+
+  claim if found == :established {
+    is_first_order(result.order, @open, now.order)
+  } else if stays_open {
+    is_first_order(result.order, @open, none)
+  } else {
+    result.order is none
+  }
+
+  claim every need: Need {
+    result.missing.has(need)
+      == (found == :unsupported
+        and is_needed_by_any(need, @open)
+        and not is_met(need, now.evidence))
+  }
+
   status = now.verdict().status
   since = @open.first()?.date else {
     if status != :established { return Standing {} }
@@ -124,6 +191,12 @@ pub fn Case.standing(self, now: Issue) -> Standing {
 
 // A visit that leaves the question out has rechecked nothing.
 pub fn Case.standing_if_unlisted(self) -> Standing {
+  claim if not @open.is_empty() {
+    result.progress == :not_rechecked(@open[0].date)
+      and is_carried_from(result.carried, @open)
+      and is_first_order(result.order, @open, none)
+  }
+
   since = @open.first()?.date else return Standing {}
   @not_rechecked(since, unmet(@needs, []))
 }
