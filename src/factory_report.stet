@@ -2,13 +2,13 @@
 import time
 import ./disclosure { Breakdown, each_row_shows_a_department }
 import ./evidence { Headcount, source_shows }
-import ./factory_verdict { FactoryVerdict, is_true_of, overall }
+import ./factory_verdict { FactoryVerdict, are_true_of, is_true_of, overall }
 import ./form { GroupSize }
-import ./history { History }
+import ./history { History, UnlistedIssue }
 import ./inspection { Inspection, Issue }
 import ./names
-import ./progress { FollowUp }
-import ./verdict { Scope, StatedRating, worst }
+import ./progress { FollowUp, Standing }
+import ./verdict { Rating, Scope, StatedRating, worst }
 import ./wording {
   Piece, heading, open_issues_line, outstanding_lines, printed, progress_line, share, summary,
   title,
@@ -130,6 +130,37 @@ fn draft(visits: History) -> FactoryReport {
   }
 }
 
+spec fn inspectors_ratings(
+  issues: [Issue],
+  standings: [Standing],
+  unlisted: [UnlistedIssue],
+) -> [Rating] {
+  issues.map(issue => issue.verdict().rating)
+    + (standings + unlisted.map(issue => issue.standing)).map(
+      standing => standing.carried?.for_inspector else :no_finding
+    )
+}
+
+proof fn each_rating_is_true(
+  report: FactoryReport,
+  issues: [Issue],
+  standings: [Standing],
+  unlisted: [UnlistedIssue],
+) {
+  require report.findings.size == issues.size, standings.size == issues.size
+  require report.unlisted.size == unlisted.size
+  require every at, finding in report.findings {
+    is_true_of(finding.verdict.rating, issues[at].verdict().rating)
+      and finding.follow_up == standings[at].for_factory()
+  }
+
+  require every at, finding in report.unlisted {
+    finding.follow_up == unlisted[at].standing.for_factory()
+  }
+
+  claim are_true_of(report.ratings(), inspectors_ratings(issues, standings, unlisted))
+}
+
 pub fn FactoryReport.of(take inspected: Inspection) -> FactoryReport fails NamesInterviewee {
   FactoryReport.of_history(History.of_one(inspected))
 }
@@ -157,10 +188,25 @@ pub fn FactoryReport.of_history(visits: History) -> FactoryReport fails NamesInt
     }
   }
 
+  // So is every follow-up, whether or not the latest form lists its issue.
+  claim if succeeds {
+    every at, finding in result.findings {
+      finding.follow_up == visits.standings()[at].for_factory()
+    }
+  }
+
+  claim if succeeds {
+    result.unlisted.size == visits.unlisted().size and every at, issue in visits.unlisted() {
+      result.unlisted[at].id == issue.id
+        and result.unlisted[at].question == issue.question
+        and result.unlisted[at].follow_up == issue.standing.for_factory()
+    }
+  }
+
   claim if succeeds {
     is_true_of(
       result.overall_rating(),
-      worst(inspected.issues.map(issue => issue.verdict().rating)),
+      worst(inspectors_ratings(inspected.issues, visits.standings(), visits.unlisted())),
     )
   }
 
@@ -169,6 +215,7 @@ pub fn FactoryReport.of_history(visits: History) -> FactoryReport fails NamesInt
   claim if fails { names_anyone(draft(visits).pieces(), visits.interviewees()) }
 
   report = draft(visits)
+  proof each_rating_is_true(report, inspected.issues, visits.standings(), visits.unlisted())
   refuse_mentions(report.pieces(), visits.interviewees())
   report
 }
@@ -177,10 +224,11 @@ fn FactoryReport.follow_ups(self) -> List<FollowUp> {
   @findings.map(finding => finding.follow_up) + @unlisted.map(finding => finding.follow_up)
 }
 
-pub fn FactoryReport.overall_rating(self) -> StatedRating {
-  carried = @follow_ups().filter_map(found => found.carried)
-  overall(@findings.map(finding => finding.verdict.rating) + carried)
+fn FactoryReport.ratings(self) -> List<StatedRating> {
+  @findings.map(finding => finding.verdict.rating) + @follow_ups().map(found => found.rating())
 }
+
+pub fn FactoryReport.overall_rating(self) -> StatedRating { overall(@ratings()) }
 
 pub fn FactoryReport.render(self) -> Text {
   // Text that's added here, and not to `pieces`, would go unsearched.

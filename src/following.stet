@@ -3,9 +3,10 @@
 import ./counting { count_different }
 import ./disclosure { evidence_in }
 import ./evidence { Evidence, deniers, speakers }
-import ./inspection { Issue }
+import ./form { Form }
+import ./inspection { Inspection, Issue }
 import ./progress { Sighting }
-import ./reading { same_name }
+import ./reading { are_issues_of, is_valid, same_name }
 import ./recheck { Need }
 import ./remedy { Order }
 import ./verdict { Status }
@@ -53,6 +54,26 @@ pub spec fn resolves(now: Issue, open: [Sighting]) -> Bool {
 
 pub spec fn establishes(seen: Sighting) -> Bool { seen.issue.verdict().status == :established }
 
+pub spec fn is_sighting_at(seen: Sighting, visit: Inspection) -> Bool {
+  seen.date == visit.date
+    and seen.minimum == visit.minimum_group
+    and 0 <= seen.position < visit.issues.size
+    and seen.issue == visit.issues[seen.position]
+}
+
+// True if these are all the issues of these visits, in order.
+pub spec fn are_sightings_at(sightings: [Sighting], visits: [Inspection]) -> Bool {
+  last = visits.last() else return sightings.is_empty()
+  start = sightings.size - last.issues.size
+  start >= 0
+    and are_sightings_at(sightings[..start], visits[..visits.size - 1])
+    and every at, seen in sightings[start..] { seen.position == at and is_sighting_at(seen, last) }
+}
+
+pub spec fn trail_of(id: Text, sightings: [Sighting]) -> [Sighting] {
+  sightings.filter(seen => same_name(seen.issue.id, id))
+}
+
 // The visits that have established the issue since it opened, or none if it isn't open.
 pub spec fn open_after(trail: [Sighting]) -> [Sighting] {
   claim every seen in result { trail.has(seen) and establishes(seen) }
@@ -88,4 +109,24 @@ pub spec fn is_first_order(order: Order?, open: [Sighting], otherwise: Order?) -
     some(at) => order == open[at].issue.order
     none => order == otherwise
   }
+}
+
+// True if the forms are valid, name one factory, and each have a date of their own.
+pub spec fn go_together(forms: [Form]) -> Bool {
+  every at, entered in forms {
+    is_valid(entered) and every other in forms[..at] {
+      same_name(other.factory, entered.factory) and other.date != entered.date
+    }
+  }
+}
+
+pub spec fn is_visit_of(visit: Inspection, entered: Form) -> Bool {
+  visit.factory == entered.factory
+    and visit.date == entered.date
+    and visit.minimum_group == entered.minimum_group
+    and are_issues_of(visit.issues, entered)
+    and every id: Text {
+      visit.interviewees.has(id)
+        == any department in entered.departments { department.interviewees.has(id) }
+    }
 }

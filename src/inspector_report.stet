@@ -23,7 +23,7 @@ pub fn render_history(visits: History) -> Text {
   unlisted = visits.unlisted()
   follow_ups = standings.map(standing => standing.for_inspector())
     + unlisted.map(issue => issue.standing.for_inspector())
-  carried = follow_ups.filter_map(found => found.carried?.lowest())
+  carried = follow_ups.map(found => found.rating().lowest())
   overall = worst(verdicts.map(found => found.rating) + carried)
   var report =
     "INSPECTOR'S REPORT\nConfidential: this identifies workers. Never give it to the factory.\n\n"

@@ -56,12 +56,24 @@ pub data FollowUp {
 
 pub fn FollowUp.is_open(self) -> Bool { @progress is some(found) and found != :resolved }
 
+// This is the rating that it adds to the overall one.
+pub fn FollowUp.rating(self) -> StatedRating { @carried else :exactly(:no_finding) }
+
+pub spec fn FollowUp.is_true_of(self, found: FollowUp) -> Bool {
+  @progress == found.progress
+    and @order == found.order
+    and (@carried is none) == (found.carried is none)
+    and is_true_of(@rating(), found.rating().lowest())
+}
+
 pub fn Standing.for_inspector(self) -> FollowUp {
   carried = @carried.map(rating => StatedRating.exactly(rating.for_inspector))
   FollowUp { progress: @progress, carried, order: @order }
 }
 
 pub fn Standing.for_factory(self) -> FollowUp {
+  claim result.is_true_of(@for_inspector())
+
   FollowUp { progress: @progress, carried: @carried?.for_factory, order: @order }
 }
 
