@@ -37,6 +37,19 @@ pub proof fn more_names_count_more(part: [Text], whole: [Text]) {
   pigeonhole(without_repeats(part), name => name, without_repeats(whole))
 }
 
+// The same names may be split into `a` and `b`, or into `c` and `d`.
+pub proof fn any_split_same_count(a: [Text], b: [Text], c: [Text], d: [Text]) {
+  require (every name in a { not b.has(name) }), every name in c { not d.has(name) }
+  require every name: Text { (a.has(name) or b.has(name)) == (c.has(name) or d.has(name)) }
+
+  claim count_different(a) + count_different(b) == count_different(c) + count_different(d)
+
+  spec first = without_repeats(a) + without_repeats(b)
+  spec second = without_repeats(c) + without_repeats(d)
+  pigeonhole(first, name => name, second)
+  pigeonhole(second, name => name, first)
+}
+
 pub proof fn one_of_each_counts(part: [Text], whole: [Text]) {
   require part.all_distinct(name => name), every name in part { whole.has(name) }
 

@@ -9,7 +9,7 @@ import ./progress { Sighting }
 import ./reading { are_issues_of, is_valid, same_name }
 import ./recheck { Need }
 import ./remedy { Order }
-import ./verdict { Status }
+import ./verdict { Status, is_established }
 
 pub spec fn answering(items: [Evidence]) -> Int {
   count_different(speakers(items, :violation)) + count_different(deniers(items))
@@ -46,13 +46,19 @@ pub spec fn is_needed_by_any(need: Need, open: [Sighting]) -> Bool {
   any then in open { is_needed(need, then.issue, then.minimum) }
 }
 
+pub spec fn status_of(issue: Issue) -> Status {
+  opaque
+  if issue.evidence.all(item => item.shows == :compliance) { return :unsupported }
+  if is_established(issue.evidence, issue.standard.established) { :established } else { :suspected }
+}
+
 pub spec fn resolves(now: Issue, open: [Sighting]) -> Bool {
-  now.verdict().status == :unsupported and every need: Need {
+  status_of(now) == :unsupported and every need: Need {
     if is_needed_by_any(need, open) { is_met(need, now.evidence) }
   }
 }
 
-pub spec fn establishes(seen: Sighting) -> Bool { seen.issue.verdict().status == :established }
+pub spec fn establishes(seen: Sighting) -> Bool { status_of(seen.issue) == :established }
 
 pub spec fn is_sighting_at(seen: Sighting, visit: Inspection) -> Bool {
   seen.date == visit.date

@@ -1,6 +1,7 @@
 // A checked inspection, with its evidence sorted into issues.
 import time
 import ./evidence { Evidence }
+import ./following { status_of }
 import ./form { Department, Entry, Form, GroupSize, Question }
 import ./names { Likeness, NameKey }
 import ./reading {
@@ -22,6 +23,7 @@ pub data Issue {
 pub fn Issue.verdict(self) -> Verdict {
   // The claims on `weigh` reach the reports only if it's given all of the issue, unaltered.
   claim result == weigh(@evidence, @standard, @severity)
+  claim result.status == status_of(self)
 
   weigh(@evidence, @standard, @severity)
 }

@@ -5,7 +5,7 @@ import ./factory_report { Finding }
 import ./factory_verdict { is_true_of }
 import ./following {
   establishes, is_first_order, is_met, is_needed, is_needed_by_any, one_more_visit, open_after,
-  resolves,
+  resolves, status_of,
 }
 import ./form { GroupSize }
 import ./inspection { Issue }
@@ -107,9 +107,11 @@ pub fn Case.of(trail: [Sighting]) -> Case {
 
     proof one_more_visit(trail, at)
     prove resolves(seen.issue, open)
-      == (seen.issue.verdict().status == :unsupported
+      == (status_of(seen.issue) == :unsupported
         and every need in needs { is_met(need, seen.issue.evidence) })
-    match seen.issue.verdict().status {
+    status = seen.issue.verdict().status
+    prove status == status_of(seen.issue)
+    match status {
       :established => {
         open.push(seen)
         needs.extend(needs_of(seen.issue, seen.minimum))
@@ -146,7 +148,7 @@ spec fn is_carried_from(carried: CarriedRating?, open: [Sighting]) -> Bool {
 }
 
 pub fn Case.standing(self, now: Issue) -> Standing {
-  spec found = now.verdict().status
+  spec found = status_of(now)
   spec stays_open = not @open.is_empty() and not resolves(now, @open)
   claim if @open.is_empty() {
     (result.progress == :new) == (found == :established and not @was_resolved)
@@ -182,6 +184,7 @@ pub fn Case.standing(self, now: Issue) -> Standing {
   }
 
   status = now.verdict().status
+  prove status == found
   since = @open.first()?.date else {
     if status != :established { return Standing {} }
     return Standing { progress: if @was_resolved { :recurred } else { :new }, order: now.order }
@@ -192,6 +195,8 @@ pub fn Case.standing(self, now: Issue) -> Standing {
     :suspected => Standing { progress: :signs_remain(since), carried: @carried(), order: @order() }
     :unsupported => {
       missing = unmet(@needs, now.evidence)
+      prove missing.is_empty() == every need in @needs { is_met(need, now.evidence) }
+      prove missing.is_empty() == resolves(now, @open)
       if missing.is_empty() {
         Standing { progress: :resolved }
       } else {

@@ -111,7 +111,7 @@ spec fn kinds_showing(items: [Evidence]) -> Int {
   Int(interviews) + Int(shown_by(items, :observation)) + Int(documents)
 }
 
-spec fn is_established(items: [Evidence], rule: EstablishedWhen) -> Bool {
+pub spec fn is_established(items: [Evidence], rule: EstablishedWhen) -> Bool {
   enough_workers(items, rule.workers, rule.percent)
     or kinds_showing(items) >= rule.source_kinds
     or (rule.observation_suffices and shown_by(items, :observation))

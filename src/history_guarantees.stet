@@ -1,0 +1,168 @@
+// Proofs of what can't close an issue, or change how it's followed.
+import ./counting { any_split_same_count }
+import ./disclosure { evidence_in }
+import ./evidence { Evidence, deniers, speakers }
+import ./following {
+  answering, establishes, is_met, is_needed, is_needed_by_any, one_more_visit, open_after, resolves,
+  status_of,
+}
+import ./guarantees { repeats_and_clean_records_change_nothing }
+import ./inspection { Issue }
+import ./progress { Case, Sighting }
+import ./recheck { Need }
+
+spec fn rechecks(now: Issue, then: Sighting) -> Bool {
+  (every item in now.evidence { item.shows == :compliance }) and every need: Need {
+    if is_needed(need, then.issue, then.minimum) { is_met(need, now.evidence) }
+  }
+}
+
+// A violation stays open until one later visit has rechecked it, and found no sign of it.
+pub proof fn a_violation_stays_until_rechecked(trail: [Sighting], at: Int) {
+  require 0 <= at < trail.size, establishes(trail[at])
+  require every later in at + 1..trail.size { not rechecks(trail[later].issue, trail[at]) }
+
+  claim open_after(trail).has(trail[at])
+
+  if at < trail.size - 1 {
+    a_violation_stays_until_rechecked(trail[..trail.size - 1], at)
+  }
+}
+
+// A factory can't close an issue with its own papers, nor an inspector by not looking.
+pub proof fn records_alone_resolve_nothing(now: Issue, then: Sighting) {
+  require establishes(then)
+  require every item in now.evidence { item.source == :management_record }
+
+  claim not rechecks(now, then)
+
+  spec workers = min(then.issue.standard.established.workers, answering(then.issue.evidence))
+  prove is_needed(:answers(workers), then.issue, then.minimum)
+  prove answering(now.evidence) == 0
+  prove every item in then.issue.evidence {
+    if item.shows == :violation and item.source is not :interview(_) {
+      is_needed(:exhibit(item.department), then.issue, then.minimum)
+    }
+  }
+}
+
+spec fn is_clean_record(item: Evidence) -> Bool {
+  item.source == :management_record and item.shows == :compliance
+}
+
+// True if `whole` asks each worker that `part` does, whatever they say, and has its other evidence,
+// apart from management's records of compliance.
+spec fn looks_as_far(whole: [Evidence], part: [Evidence]) -> Bool {
+  every item in part {
+    if item.source is :interview(_) {
+      any other in whole {
+        other.source == item.source and other.department == item.department
+      }
+    } else {
+      is_clean_record(item) or whole.has(item)
+    }
+  }
+}
+
+proof fn same_workers_same_count(a: [Evidence], b: [Evidence]) {
+  require looks_as_far(a, b), looks_as_far(b, a)
+
+  claim answering(a) == answering(b)
+
+  any_split_same_count(speakers(a, :violation), deniers(a), speakers(b, :violation), deniers(b))
+}
+
+// Two findings are followed alike if they differ only in who said what, and in clean records.
+spec fn are_alike(a: Issue, b: Issue) -> Bool {
+  a.standard == b.standard
+    and a.order == b.order
+    and status_of(a) == status_of(b)
+    and looks_as_far(a.evidence, b.evidence)
+    and looks_as_far(b.evidence, a.evidence)
+}
+
+// Adding management's records of compliance leaves two findings alike, with one verdict.
+pub proof fn clean_records_leave_it_alike(a: Issue, b: Issue) {
+  require a.standard == b.standard, a.severity == b.severity, a.order == b.order
+  require every item in a.evidence { b.evidence.has(item) }
+  require every item in b.evidence { a.evidence.has(item) or is_clean_record(item) }
+
+  claim if a.verdict() returns was and b.verdict() returns now { are_alike(a, b) and was == now }
+
+  repeats_and_clean_records_change_nothing(a.evidence, b.evidence, a.standard, a.severity)
+}
+
+proof fn alike_on_a_need(a: Issue, b: Issue, minimum: Int, need: Need) {
+  require are_alike(a, b)
+
+  claim is_needed(need, a, minimum) == is_needed(need, b, minimum)
+  claim is_met(need, a.evidence) == is_met(need, b.evidence)
+
+  same_workers_same_count(a.evidence, b.evidence)
+  if need is :voice(department) {
+    same_workers_same_count(
+      evidence_in(a.evidence, department),
+      evidence_in(b.evidence, department),
+    )
+  }
+}
+
+spec fn are_alike_trails(a: [Sighting], b: [Sighting]) -> Bool {
+  a.size == b.size and every at in 0..a.size {
+    a[at].date == b[at].date
+      and a[at].minimum == b[at].minimum
+      and are_alike(a[at].issue, b[at].issue)
+  }
+}
+
+proof fn alike_resolve_alike(a: [Sighting], a_now: Issue, b: [Sighting], b_now: Issue) {
+  require are_alike_trails(a, b), are_alike(a_now, b_now)
+
+  claim resolves(a_now, a) == resolves(b_now, b)
+
+  prove every need: Need {
+    is_needed_by_any(need, a) == is_needed_by_any(need, b)
+      and is_met(need, a_now.evidence) == is_met(need, b_now.evidence)
+  } by {
+    alike_on_a_need(a_now, b_now, 0, need)
+    prove every at in 0..a.size {
+      is_needed(need, a[at].issue, a[at].minimum) == is_needed(need, b[at].issue, b[at].minimum)
+    } by {
+      alike_on_a_need(a[at].issue, b[at].issue, a[at].minimum, need)
+    }
+  }
+}
+
+// Neither who said what, nor management's records of compliance, can change which visits hold an
+// issue open, and so nor which one its rating is carried from.
+pub proof fn alike_stay_open_alike(a: [Sighting], b: [Sighting]) {
+  require are_alike_trails(a, b)
+
+  claim are_alike_trails(open_after(a), open_after(b))
+
+  if a.size > 0 {
+    spec last = a.size - 1
+    one_more_visit(a, last)
+    one_more_visit(b, last)
+    alike_stay_open_alike(a[..last], b[..last])
+    alike_resolve_alike(open_after(a[..last]), a[last].issue, open_after(b[..last]), b[last].issue)
+  }
+}
+
+// Nor can they change its progress, its action or its due date.
+pub proof fn alike_stand_alike(a: [Sighting], a_now: Issue, b: [Sighting], b_now: Issue) {
+  require are_alike_trails(a, b), are_alike(a_now, b_now)
+
+  claim if Case.of(a).standing(a_now) returns was and Case.of(b).standing(b_now) returns now {
+    was.progress == now.progress and was.order == now.order
+  }
+
+  claim if not open_after(a).is_empty()
+      and Case.of(a).standing_if_unlisted() returns was
+      and Case.of(b).standing_if_unlisted() returns now {
+    was.progress == now.progress and was.order == now.order
+  }
+
+  alike_stay_open_alike(a, b)
+  alike_resolve_alike(open_after(a), a_now, open_after(b), b_now)
+}
