@@ -1,9 +1,9 @@
 # Notes
 
 ## Open questions for the owner
-1. **Does a swap of answers include a worker who wasn't asked?** Across visits it can't: the ticket's
-   case 3 is resolved if W09 answers, and not rechecked if W03 does in her place. So rule 7 is for
-   two workers who both answered. Progress can show who was asked, but never who said what.
+1. **Does a swap of answers include a worker who wasn't asked?** Across visits it can't: the
+   ticket's case 3 is resolved if W09 answers, and not rechecked if W03 does in her place. So rule 7
+   is for two workers who both answered. Progress can show who was asked, but never who said what.
 2. **Should a milder finding replace a worse one that was never put right?** Today it does. An issue
    that was "high" in January carries "high" while it's only suspected, but reads "medium" once a
    later visit establishes it as isolated, even by management's own admission.
@@ -54,7 +54,8 @@
   ranks below that of any established violation.
 - A department is small, on a question, if fewer than twice the minimum answered it there.
 - A department that is itself called "All other departments" is always pooled.
-- Reports list questions as they were entered, and departments by name. Their own wording is English.
+- Reports list questions as they were entered, and departments by name. Their own wording is
+  English.
 - A line break in entered text is printed as a space, and other control characters as `�`.
 - An action is blank if it has only spaces, control characters and invisible ones.
 - A form is refused if one of its remedies would fall due after 9999-12-31, the last date there is.

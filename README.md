@@ -6,9 +6,11 @@ full report for inspectors, and a protected one for the factory's management.
     stet build
     tmp/main inspector examples/lotus.json
     tmp/main factory examples/lotus.json
+    tmp/main factory examples/lotus.json examples/lotus-february.json
 
-Give `-` to read standard input. The exit code is 1 if the inspection is refused, 2 for a wrong
-command line or an unreadable file, and 3 if output was lost.
+Give a form for each visit, in any order, or `-` to read standard input. The report is on the latest
+visit. The exit code is 1 if a form or the report is refused, 2 for a wrong command line or an
+unreadable file, and 3 if output was lost.
 
 This is part of the factory's version. The boiler room had one interviewee, so it is pooled with
 Cutting:
@@ -30,11 +32,12 @@ Start from [examples/lotus.json](examples/lotus.json). Text may be in Khmer or E
 | `minimum_group` | The smallest group of workers that the factory may see counted, 2 or more |
 | `standard` | How much agreement is needed (see below) |
 | `departments` | Each one's `name`, and the identifiers of its `interviewees` |
-| `questions` | Each one's `id`, `text` and `severity`, and its own `standard` if it differs |
+| `questions` | Each one's `id`, `text` and `severity`, an optional `remedy`, and its own `standard` if it differs |
 | `evidence` | Each item's `question`, `source`, `department`, what it `shows` (`violation` or `compliance`), and an optional `note` |
 
 A source is `{"interview": "W01"}`, `"observation"`, `"management_record"` or `"other_document"`.
-An interview needs no department.
+An interview needs no department. A remedy is `{"action": "Unlock the east door.", "days": 1}`, with
+an action that isn't blank, and 0 to 3650 days.
 
 A form is refused if two listed interviewees, in any departments, differ only in the spaces or
 punctuation between letters, or in the accents on Latin letters, such as `Sok Dara` and `SokDara`.
@@ -62,8 +65,50 @@ least `percent` of those who answered that question.
 A suspected issue is rated "follow up", and an unsupported one "no finding". The overall rating is
 the worst of them all.
 
+## Following a violation
+Forms have to name one factory, and no two may share a date. A refusal of one of them names its
+file. Factories, question ids and departments match across visits as names do within a form. Workers
+aren't matched across visits.
+
+Each visit is weighed by itself. An issue opens at a visit that establishes it, and stays open until
+one resolves it. A visit resolves it if it's unsupported there and, for each visit that established
+it since it opened, all these hold:
+
+- Every department where an observation or any document showed the violation then has an observation
+  or other document showing compliance now. Management's records won't do.
+- At least as many workers answer it now as that visit's `established.workers`, or as answered then,
+  if fewer.
+- Someone answers it now from every department where at least that visit's minimum group answered.
+
+Both reports then have these lines after the issue's rating:
+
+    Progress: not rechecked, open since 2027-01-05
+    Carried rating: critical
+    Action: Unlock the east door.
+    Due: 2027-01-06, overdue
+
+| `Progress:`, which needs several forms | The issue |
+|-|-|
+| `new` | opened at the latest visit, for the first time |
+| `recurred` | opened at the latest visit, having been resolved before |
+| `continuing, open since DATE` | was already open, and is established |
+| `signs remain, open since DATE` | is open, and suspected |
+| `not rechecked, open since DATE` | is any other open one. The inspector also gets a `Missing:` line, which says what was lacking and where |
+| `resolved` | was resolved at the latest visit |
+
+- An open issue that isn't established now carries the rating that the same reader was given when it
+  last was. That counts toward the overall rating.
+- An open issue's action and due date are set, even with one form, by the first visit since it
+  opened that establishes it and has a remedy. It's overdue if the latest visit is after that date.
+- Open issues that the latest form doesn't list come last, in the order that they opened, with their
+  last id and wording and only these lines. `Issues:` doesn't count them.
+- With several forms, the summary ends with a line such as `Open issues: 2 (1 overdue)`.
+
+Give every form since an issue opened, since the program remembers nothing between runs.
+
 ## What the factory sees
-It gets each question's status and a rating, but no evidence, notes or standards.
+It gets each question's status, a rating, and its progress, action and due date. It gets no
+evidence, notes or standards, and no count from an earlier visit.
 
 - It is told "widespread" exactly when, under `standard.widespread`, workers agree, or observations
   and documents alone show the violation in enough departments, or its own report has that many rows
@@ -77,14 +122,17 @@ It gets each question's status and a rating, but no evidence, notes or standards
   least `minimum_group`.
 - Small departments are pooled, with the smallest other one if the pool is still too small. If any
   row then can't be shown, none is.
-- No report is written if a name or a question in it has an interviewee's identifier, however that
-  is spaced, accented or keyed in Khmer. If an identifier has spaces between its words, they are
-  searched for in reverse order too. Codes such as `W01` are best, since one such as `2` would clash
-  with "over 2 hours", and part of a name isn't noticed.
+- No report is written if a name, a question or an action in it has the identifier of an interviewee
+  at any visit, however that is spaced, accented or keyed in Khmer. Codes such as `W01` are best,
+  since one such as `2` would clash with "over 2 hours", and part of a name isn't noticed.
+- If an identifier has spaces between its words, they are searched for in reverse order too, but in
+  no other. With `Sok Chan Dara` listed, "Dara Chan Sok" stops the report, and "Chan Dara Sok" gets
+  through. So does "Dara Sok" if the list has `Sok-Dara` or `SokDara`.
 
 The status is always told, and it can point to a worker who alone could have raised the issue, such
 as maternity pay. If the standard needed every worker who was asked, "established" or "widespread"
-can show that they all spoke. So read the report before sending it.
+can show that they all spoke, even with no count. Whether an issue is resolved can show where
+workers were asked. So read the report before sending it.
 
 ## As a library
 Add it to your project with `stet add DIR labor/findings`, where DIR is this folder. It does no
@@ -92,28 +140,34 @@ input or output, and [findings.stet](findings.stet) lists what it offers. Build 
 parse one:
 
 ```stet
-import labor/findings { FactoryReport, Form, Inspection, render_for_inspector }
+import labor/findings { FactoryReport, Form, History, render_history_for_inspector }
 
-pub fn both_reports(source: [u8]) -> (Text, Text) {
-  inspected = Inspection.of(Form.parse(source))
-  (render_for_inspector(inspected), FactoryReport.of(inspected).render())
+pub fn both_reports(sources: [List<u8>]) -> (Text, Text) {
+  visits = History.of(sources.map(source => Form.parse(source)))
+  (render_history_for_inspector(visits), FactoryReport.of_history(visits).render())
 }
 ```
 
-For a layout of your own, use each of `inspected.issues` and its `verdict()`, or a FactoryReport's
-`findings` and `overall_rating()`, which hold no more of a scope or a rating than it prints.
+For a single form, `Inspection.of`, `render_for_inspector` and `FactoryReport.of` do the same.
+
+For a layout of your own, use each of `visits.latest.issues` and its `verdict()`, with
+`visits.standings()` and `visits.unlisted()`. For the factory, use a FactoryReport's `findings`,
+`unlisted` and `overall_rating()`, which hold no more of a scope or a rating than it prints.
 
 ## What is proved, and what isn't
-The proofs start from a parsed form, and end at the findings that are about to be printed. They
+The proofs start from parsed forms, and end at the findings that are about to be printed. They
 cover calls that return, and take on trust which spellings of a name match.
 
 Proved of reading a form:
 - It is accepted exactly when no listed name is blank or repeated, no two interviewees are spelled
-  alike, and each entry's question, interviewee and department are listed and go together.
-- Each question's issue has its severity, its standard and exactly the entries on it, each under
-  the worker and department that the form lists.
+  alike, each entry's question, interviewee and department are listed and go together, and no
+  remedy would fall due after the year 9999.
+- Each question's issue has its severity, its standard, its remedy's action and due date, and
+  exactly the entries on it, each under the worker and department that the form lists.
+- Several forms are accepted exactly when each is, they name one factory, and no two share a date.
+  Each is then one visit, in order of date.
 
-Proved of weighing it, for the inspector's findings:
+Proved of weighing one visit, for the inspector's findings:
 - Each interviewee counts once. Repeating or reordering entries, even under another spelling,
   changes no total and no finding.
 - Adding documents or observations that show compliance changes no status, scope or rating.
@@ -123,32 +177,49 @@ Proved of weighing it, for the inspector's findings:
   kind of source. Nor can it make one widespread, unless the standard accepts one worker or one
   department. A document that the worker hands over counts as a second kind of source.
 
+Proved of following an issue:
+- It opens and is resolved exactly as "Following a violation" says. Its progress, carried ratings,
+  action and due date are as given there.
+- An established violation stays open until one later visit finds no sign of it and rechecks it. A
+  visit with only management's records, or with no evidence, never does.
+- An open issue that the latest form leaves out is still among the findings.
+- Adding management's records of compliance, at any visits, changes no progress, action or due date,
+  nor the visit that a rating is carried from, nor the inspector's rating there. Nor does who said
+  what change a progress, an action or a due date, if the same workers answered and each status is
+  the same.
+
 Proved of the factory's version:
-- Each issue has the inspector's status, and none is left out.
+- Each issue has the inspector's status, progress, action and due date, and none is left out.
 - An issue is called widespread, and its rating begins with "at least", exactly as "What the factory
   sees" says.
-- Every scope and rating, and the overall rating, is true of the inspector's findings.
-- Swapping two workers' answers to a question changes nothing in its finding, unless it changes the
-  rows.
+- Every scope, rating and carried rating, and the overall rating, is true of the inspector's
+  findings.
+- Swapping two workers' answers to a question changes nothing in that visit's finding, unless it
+  changes the rows.
 - A total counts the workers who answered that question. A department's row counts just those in
   that department, and the pooled row those in all the departments that have no row.
 
 Checked on every run, with a proof that the check is never skipped:
 - Each count of workers has at least the minimum on both sides. An issue's rows add up to its
   total, so subtraction leaves nobody over. Counts that fail this are withheld.
-- Each entered text that the factory's version prints is searched, by itself, for every listed
-  identifier, and the report is refused exactly when the search finds one. The search itself is only
-  tested, and can't see a worker who is described in other words or by part of a name. The report's
-  own words, its counts and its date aren't searched.
+- Each entered text that the factory's version prints is searched, by itself, for every identifier
+  that any visit lists, and the report is refused exactly when the search finds one. The search
+  itself is only tested, and can't see a worker who is described in other words or by part of a
+  name. The report's own words, its counts and its dates aren't searched.
 
 Only tested:
-- Parsing the JSON, which names are blank, match or are alike, the refusals' wording and the exit codes.
+- Parsing the JSON, which names and actions are blank, which names match or are alike, the refusals'
+  wording and the exit codes.
 - Which departments are pooled, and that counts are shown when they may be. The factory's whole
   report is compared with a plain model. That the counts and the choice of rows give away nobody's
   answer is tried for nine workers, on one question, and leaves out what the finding itself shows.
 - That the factory's overall rating begins with "at least" only when it has to.
-- That a swap of answers in the form changes nothing in the factory's whole report but by its rows.
-  The proof is of one issue's evidence and its finding.
+- That a swap of answers in any visit's form changes nothing in the factory's whole report but by
+  that visit's rows. The proofs are of one issue's evidence, its finding and its progress.
+- That management's records of compliance leave the factory's carried rating as it was.
+- What is overdue, the count of open issues, the inspector's overall rating, the `Missing:` line,
+  and the order and wording of unlisted issues. Both reports on several visits are compared with a
+  plain model.
 - The printed text of both reports, with their summaries, and that identifiers and notes leave no
   trace in the factory's.
 - That another project can add the library, and gets the same reports as the command.

@@ -31,8 +31,8 @@ form = json.dumps({
 })
 
 
-def report(kind):
-    return subprocess.check_output([os.environ["PROGRAM"], kind, "-"], input=form, text=True)
+def report(kind, files=("-",)):
+    return subprocess.check_output([os.environ["PROGRAM"], kind, *files], input=form, text=True)
 
 
 assert report("inspector").count("interview with ZZ") == WORKERS * QUESTIONS
@@ -41,3 +41,26 @@ protected = report("factory")
 assert protected.count(": 1000 of 2000\n") == QUESTIONS
 assert protected.count(": 40 of 80\n") == QUESTIONS * DEPARTMENTS
 assert "ZZ" not in protected
+
+# Ten years of monthly visits follow it. They find nothing, but ask nobody in the last department.
+with open("first.json", "w") as first:
+    first.write(form)
+files = ["first.json"]
+later = json.loads(form)
+later["evidence"] = [
+    {"question": f"Q{q}", "source": {"interview": f"ZZ{w}"}, "shows": "compliance"}
+    for q in range(QUESTIONS)
+    for w in range(DEPARTMENTS - 1)
+]
+for month in range(120):
+    later["date"] = f"{2028 + month // 12}-{month % 12 + 1:02}-05"
+    files.append(f"{later['date']}.json")
+    with open(files[-1], "w") as file:
+        json.dump(later, file)
+
+missing = f"Missing: an answer from Line {DEPARTMENTS - 1}\n"
+assert report("inspector", files).count(missing) == QUESTIONS
+
+protected = report("factory", files)
+assert f"Overall rating: medium\nOpen issues: {QUESTIONS} (0 overdue)\n" in protected
+assert "Line" not in protected and "2000" not in protected

@@ -3,6 +3,7 @@
 set -eu
 project="$(cd "$(dirname "$0")/.." && pwd)"
 example="$project/examples/lotus.json"
+later="$project/examples/lotus-february.json"
 
 stet new caller tool empty
 cd caller
@@ -14,7 +15,9 @@ import io
 import ./reports
 
 fn main() {
-  (for_inspector, for_factory) = reports.both_reports(io.read_stdin())
+  // The forms come parted by a form feed.
+  sources = io.read_stdin().split(12).map(source => copy source)
+  (for_inspector, for_factory) = reports.both_reports(sources)
   io.write_stdout(for_inspector + for_factory)
 }
 END
@@ -23,3 +26,8 @@ stet build --dev -o caller
 ./caller < "$example" > got.txt
 { "$PROGRAM" inspector "$example"; "$PROGRAM" factory "$example"; } > expected.txt
 cmp got.txt expected.txt
+
+{ cat "$later"; printf '\f'; cat "$example"; } | ./caller > got.txt
+{ "$PROGRAM" inspector "$example" "$later"; "$PROGRAM" factory "$example" "$later"; } > expected.txt
+cmp got.txt expected.txt
+grep -q 'Open issues: 2 (0 overdue)' got.txt
