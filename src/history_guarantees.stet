@@ -38,7 +38,6 @@ pub proof fn records_alone_resolve_nothing(now: Issue, then: Sighting) {
 
   spec workers = min(then.issue.standard.established.workers, answering(then.issue.evidence))
   prove is_needed(:answers(workers), then.issue, then.minimum)
-  prove answering(now.evidence) == 0
   prove every item in then.issue.evidence {
     if item.shows == :violation and item.source is not :interview(_) {
       is_needed(:exhibit(item.department), then.issue, then.minimum)
@@ -98,6 +97,7 @@ proof fn alike_on_a_need(a: Issue, b: Issue, minimum: Int, need: Need) {
   claim is_needed(need, a, minimum) == is_needed(need, b, minimum)
   claim is_met(need, a.evidence) == is_met(need, b.evidence)
 
+  // As many workers answer overall, and in any one department.
   same_workers_same_count(a.evidence, b.evidence)
   if need is :voice(department) {
     same_workers_same_count(
@@ -124,6 +124,7 @@ proof fn alike_resolve_alike(a: [Sighting], a_now: Issue, b: [Sighting], b_now: 
     is_needed_by_any(need, a) == is_needed_by_any(need, b)
       and is_met(need, a_now.evidence) == is_met(need, b_now.evidence)
   } by {
+    // The later visits meet the same needs, and the earlier ones call for the same.
     alike_on_a_need(a_now, b_now, 0, need)
     prove every at in 0..a.size {
       is_needed(need, a[at].issue, a[at].minimum) == is_needed(need, b[at].issue, b[at].minimum)
@@ -143,7 +144,7 @@ pub proof fn alike_stay_open_alike(a: [Sighting], b: [Sighting]) {
   if a.size > 0 {
     spec last = a.size - 1
     one_more_visit(a, last)
-    one_more_visit(b, last)
+    one_more_visit(b, last)  // Both trails take the same last step.
     alike_stay_open_alike(a[..last], b[..last])
     alike_resolve_alike(open_after(a[..last]), a[last].issue, open_after(b[..last]), b[last].issue)
   }

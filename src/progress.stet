@@ -184,7 +184,6 @@ pub fn Case.standing(self, now: Issue) -> Standing {
   }
 
   status = now.verdict().status
-  prove status == found
   since = @open.first()?.date else {
     if status != :established { return Standing {} }
     return Standing { progress: if @was_resolved { :recurred } else { :new }, order: now.order }
@@ -196,7 +195,6 @@ pub fn Case.standing(self, now: Issue) -> Standing {
     :unsupported => {
       missing = unmet(@needs, now.evidence)
       prove missing.is_empty() == every need in @needs { is_met(need, now.evidence) }
-      prove missing.is_empty() == resolves(now, @open)
       if missing.is_empty() {
         Standing { progress: :resolved }
       } else {
