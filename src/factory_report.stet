@@ -162,6 +162,12 @@ proof fn each_rating_is_true(
 }
 
 pub fn FactoryReport.of(take inspected: Inspection) -> FactoryReport fails NamesInterviewee {
+  // So all that's claimed of several visits holds of one.
+  claim succeeds == (FactoryReport.of_history(History.of_one(old inspected)) returns _)
+  claim if succeeds and FactoryReport.of_history(History.of_one(old inspected)) returns report {
+    result == report
+  }
+
   FactoryReport.of_history(History.of_one(inspected))
 }
 

@@ -58,7 +58,11 @@ pub fn History.of(forms: [Form]) -> History fails Refusal {
   History { earlier: visits, latest }
 }
 
-pub fn History.of_one(take visit: Inspection) -> History { History { earlier: [], latest: visit } }
+pub fn History.of_one(take visit: Inspection) -> History {
+  claim result.earlier.is_empty() and result.latest == old visit
+
+  History { earlier: [], latest: visit }
+}
 
 pub fn History.has_several(self) -> Bool { not @earlier.is_empty() }
 
