@@ -1,14 +1,13 @@
 # Notes
 
 ## Open questions for the owner
-1. **Does a swap of answers include a worker who wasn't asked?** Across visits it can't: the
-   ticket's case 3 is resolved if W09 answers, and not rechecked if W03 does in her place. So rule 7
-   is for two workers who both answered. Progress can show who was asked, but never who said what.
-2. **Should a milder finding replace a worse one that was never put right?** Today it does. An issue
-   that was "high" in January carries "high" while it's only suspected, but reads "medium" once a
-   later visit establishes it as isolated, even by management's own admission.
-3. **How is an issue resolved once its department has closed or been renamed?** Today the later form
-   has to list the old name, and have evidence from it. Otherwise the issue stays "not rechecked".
+1. **May the two reports differ on whether a continuing issue has a carried rating?** Today they do,
+   since each compares only the ratings that its own reader was given. If the inspector's rating
+   falls from "high" to "medium", and the factory read "at least medium" both times, only the
+   inspector gets the line. Giving it to both would show who spoke at the earlier visit (rule 7).
+2. **Is "at least medium" worse than "medium"?** Today it is, so it's carried when a serious issue
+   with no scope becomes a minor, widespread one. It may stand for "high", so dropping it could make
+   the factory's overall rating untrue (rule 6).
 
 ## Rules that must always hold
 1. A worker counts once on an issue, however often they repeat it.
@@ -19,13 +18,16 @@
 5. The factory's version never counts a group of workers smaller than the minimum, and no such
    count can be had by subtracting an issue's numbers from each other.
 6. The factory is told the inspector's status, progress, action and due date. Any scope or rating
-   that it's told, carried or not, is true of the inspector's finding.
+   that it's told is true of the inspector's finding, and a carried rating is true of the worst that
+   the inspector has given the issue since it opened.
 7. Swapping two workers' answers to a question at any visit changes nothing in the factory's
-   version, unless it changes that visit's own rows. With one form, that holds even if one of them
-   gave no answer.
+   version, unless it changes that visit's own rows. Across visits, both have to have answered. With
+   one form, it holds even if one of them gave no answer.
 8. An established violation stays in both reports until a visit resolves it. Adding management's
    records of compliance never changes its progress, carried rating or due date.
 9. The factory's version gives no count from an earlier visit.
+10. While an issue is open, no later visit makes a report's overall rating better than a rating that
+    this issue has had in that report since it opened.
 
 ## Other rules
 - No document or observation of compliance lowers a finding, whatever backs it. The inspector sees
