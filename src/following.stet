@@ -9,7 +9,7 @@ import ./progress { Sighting }
 import ./reading { are_issues_of, is_valid, same_name }
 import ./recheck { Need }
 import ./remedy { Order }
-import ./verdict { Status, is_established }
+import ./verdict { StatedRating, Status, is_established }
 
 pub spec fn answering(items: [Evidence]) -> Int {
   count_different(speakers(items, :violation)) + count_different(deniers(items))
@@ -107,6 +107,18 @@ pub proof fn one_more_visit(trail: [Sighting], at: Int) {
     } else {
       before
     }
+}
+
+// "At least medium" may stand for "high", so it comes between "medium" and "high".
+pub spec fn rank(stated: StatedRating) -> Int {
+  match stated {
+    :exactly(rating) => 2 * Int(rating)
+    :at_least(rating) => 2 * Int(rating) + 1
+  }
+}
+
+pub spec fn is_worst_of(stated: StatedRating, given: [StatedRating]) -> Bool {
+  given.has(stated) and every other in given { rank(other) <= rank(stated) }
 }
 
 // True if `order` is that of the first of these visits that has one, or else is `otherwise`.

@@ -152,6 +152,11 @@ fn model_missing(open: [Visit], now: Visit, q: Int) -> Text {
   parts.join("; ")
 }
 
+// These are all that an established issue can be rated, from best to worst.
+const scale: List<Text> = ["low", "at least low", "medium", "at least medium", "high", "critical"]
+
+fn rank(rating: Text) -> Int { scale.find(rating) else panic("the issue was established") }
+
 // Returns the lines that follow the issue's rating.
 fn model_follow_up(visits: [Visit], q: Int, is_factory: Bool) -> List<Text> {
   latest = visits.size - 1
@@ -164,8 +169,9 @@ fn model_follow_up(visits: [Visit], q: Int, is_factory: Bool) -> List<Text> {
     }
   }
 
-  if open.last() is some(n) and n != latest {
-    lines.push("  Carried rating: {visits[n].verdict(q, is_factory).1}")
+  ratings = open.map(n => visits[n].verdict(q, is_factory).1)
+  if ratings.max_by(rank) is some(worst) and open.last() != latest {
+    lines.push("  Carried rating: {worst}")
   }
 
   for n in open {

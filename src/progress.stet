@@ -2,16 +2,16 @@
 import time
 import ./evidence { Evidence }
 import ./factory_report { Finding }
-import ./factory_verdict { is_true_of }
+import ./factory_verdict { is_true_of, overall }
 import ./following {
-  establishes, is_first_order, is_met, is_needed, is_needed_by_any, one_more_visit, open_after,
-  resolves, status_of,
+  establishes, is_first_order, is_met, is_needed, is_needed_by_any, is_worst_of, one_more_visit,
+  open_after, resolves, status_of,
 }
 import ./form { GroupSize }
 import ./inspection { Issue }
 import ./recheck { Need, needs_of, unmet }
 import ./remedy { Order }
-import ./verdict { Rating, StatedRating }
+import ./verdict { Rating, StatedRating, worst }
 
 // An issue as one visit found it. `position` is its place among that form's questions.
 pub data Sighting { issue: read Issue, date: time.Date, minimum: GroupSize, position: Int = 0 }
@@ -31,11 +31,8 @@ pub type CarriedRating {
 }
   claim is_true_of(@for_factory, @for_inspector)
 
-fn Sighting.rating(self) -> CarriedRating {
-  CarriedRating {
-    for_inspector: @issue.verdict().rating,
-    for_factory: Finding.of(@issue, @minimum).verdict.rating,
-  }
+fn factory_rating(issue: Issue, minimum: GroupSize) -> StatedRating {
+  Finding.of(issue, minimum).verdict.rating
 }
 
 // Where an issue stands at the latest visit. It has no progress if it wasn't open before that
@@ -128,7 +125,12 @@ pub fn Case.of(trail: [Sighting]) -> Case {
   Case { open, needs: needs.keys(), was_resolved }
 }
 
-fn Case.carried(self) -> CarriedRating? { @open.last()?.rating() }
+fn Case.carried(self) -> CarriedRating {
+  CarriedRating {
+    for_inspector: worst(@open.map(seen => seen.issue.verdict().rating)),
+    for_factory: overall(@open.map(seen => factory_rating(seen.issue, seen.minimum))),
+  }
+}
 
 // The first remedy stands, so that a later visit can't put the deadline off.
 fn Case.order(self) -> Order? {
@@ -139,12 +141,17 @@ fn Case.not_rechecked(self, since: time.Date, take missing: List<Need>) -> Stand
   Standing { progress: :not_rechecked(since), missing, carried: @carried(), order: @order() }
 }
 
-// True if each reader is given the rating that they were at the last of these visits.
+// True if each reader is given the worst rating that they were at these visits.
 spec fn is_carried_from(carried: CarriedRating?, open: [Sighting]) -> Bool {
   carried is some(rating)
-    and open.last() is some(then)
-    and rating.for_inspector == then.issue.verdict().rating
-    and rating.for_factory == Finding.of(then.issue, then.minimum).verdict.rating
+    and is_worst_of(
+      :exactly(rating.for_inspector),
+      open.map(then => StatedRating.exactly(then.issue.verdict().rating)),
+    )
+    and is_worst_of(
+      rating.for_factory,
+      open.map(then => Finding.of(then.issue, then.minimum).verdict.rating),
+    )
 }
 
 pub fn Case.standing(self, now: Issue) -> Standing {

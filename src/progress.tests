@@ -71,7 +71,7 @@ fn rating_carried(visits: Str) -> Rating? { follow(visits).carried?.for_inspecto
 test rating_carried {
   "A-"   => :high
   "A?"   => :high
-  "AB?-" => :medium
+  "AB?-" => :high
   "BA?-" => :high
   "AaB-" => :medium
   "AB"   => none

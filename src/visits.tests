@@ -238,6 +238,30 @@ test "an open issue stays in both reports when the latest form leaves it out" {
   expect for_factory(forms).ends_with(summary + told)
 }
 
+// The visit to the example's factory on that day of 2027. Its questions have no remedies.
+fn visit_on(month: time.Month, day: time.Day, evidence: List<Entry>) -> Form {
+  Form { ..Form.parse(example), date: time.Date { year: 2027, month, day }, evidence }
+}
+
+fn three_report_overtime() -> List<Entry> { answers("overtime", :violation, ["W01", "W02", "W03"]) }
+
+// This finds overtime isolated, as it asks only in Sewing, and it resolves exits.
+fn short_visit() -> Form {
+  visit_on(2, 4, three_report_overtime() + exits_seen(:compliance, "Cutting"))
+}
+
+test "an issue that isn't established now carries its worst rating, and not its last" {
+  (latest, progress) = each(
+    (visit_on(3, 1, []), "not rechecked"),
+    (Form { ..visit_on(3, 1, []), questions: [] }, "not rechecked"),
+    (visit_on(3, 1, answers("overtime", :violation, ["W01"])), "signs remain"),
+  )
+  report = each_report([Form.parse(example), short_visit(), latest])
+  expect report.contains("Overall rating: high\n")
+  expect lines_on(report, "overtime").last_items(2)
+    == ["Progress: {progress}, open since 2027-01-05", "Carried rating: high"]
+}
+
 fn titles(report: Str) -> List<Text> {
   report.lines().filter(line => line.starts_with("[")).map(line => Text(line))
 }
