@@ -117,8 +117,12 @@ pub spec fn rank(stated: StatedRating) -> Int {
   }
 }
 
-pub spec fn is_worst_of(stated: StatedRating, given: [StatedRating]) -> Bool {
-  given.has(stated) and every other in given { rank(other) <= rank(stated) }
+// True if `carried` is the worst of the earlier ratings, or is none as no earlier one was worse.
+pub spec fn is_carried(carried: StatedRating?, earlier: [StatedRating], now: StatedRating) -> Bool {
+  worst = carried else return every rating in earlier { rank(rating) <= rank(now) }
+  earlier.has(worst)
+    and rank(worst) > rank(now)
+    and every rating in earlier { rank(rating) <= rank(worst) }
 }
 
 // True if `order` is that of the first of these visits that has one, or else is `otherwise`.

@@ -120,11 +120,13 @@ fn by_question(sightings: [Sighting]) -> Map<NameKey, List<Sighting>> {
 // Returns one for each of the latest visit's issues.
 pub fn History.standings(self) -> List<Standing> {
   claim result.size == @latest.issues.size and every at, issue in @latest.issues {
-    result[at] == Case.of(trail_of(issue.id, @sightings())).standing(issue)
+    result[at] == Case.of(trail_of(issue.id, @sightings())).standing(issue, @latest.minimum_group)
   }
 
   trails = by_question(@sightings())
-  @latest.issues.map(issue => Case.of(trails.get(names.key(issue.id)) else []).standing(issue))
+  @latest.issues.map(
+    issue => Case.of(trails.get(names.key(issue.id)) else []).standing(issue, @latest.minimum_group)
+  )
 }
 
 // An open issue that the latest form leaves out, with its last id and wording.

@@ -6,6 +6,7 @@ import ./following {
   answering, establishes, is_met, is_needed, is_needed_by_any, one_more_visit, open_after, resolves,
   status_of,
 }
+import ./form { GroupSize }
 import ./guarantees { repeats_and_clean_records_change_nothing }
 import ./inspection { Issue }
 import ./progress { Case, Sighting }
@@ -135,7 +136,7 @@ proof fn alike_resolve_alike(a: [Sighting], a_now: Issue, b: [Sighting], b_now: 
 }
 
 // Neither who said what, nor management's records of compliance, can change which visits hold an
-// issue open, and so nor which one its rating is carried from.
+// issue open, and so nor which ones its rating is carried from.
 pub proof fn alike_stay_open_alike(a: [Sighting], b: [Sighting]) {
   require are_alike_trails(a, b)
 
@@ -151,10 +152,17 @@ pub proof fn alike_stay_open_alike(a: [Sighting], b: [Sighting]) {
 }
 
 // Nor can they change its progress, its action or its due date.
-pub proof fn alike_stand_alike(a: [Sighting], a_now: Issue, b: [Sighting], b_now: Issue) {
+pub proof fn alike_stand_alike(
+  a: [Sighting],
+  a_now: Issue,
+  b: [Sighting],
+  b_now: Issue,
+  minimum: GroupSize,
+) {
   require are_alike_trails(a, b), are_alike(a_now, b_now)
 
-  claim if Case.of(a).standing(a_now) returns was and Case.of(b).standing(b_now) returns now {
+  claim if Case.of(a).standing(a_now, minimum) returns was
+      and Case.of(b).standing(b_now, minimum) returns now {
     was.progress == now.progress and was.order == now.order
   }
 

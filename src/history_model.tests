@@ -170,7 +170,7 @@ fn model_follow_up(visits: [Visit], q: Int, is_factory: Bool) -> List<Text> {
   }
 
   ratings = open.map(n => visits[n].verdict(q, is_factory).1)
-  if ratings.max_by(rank) is some(worst) and open.last() != latest {
+  if ratings.max_by(rank) is some(worst) and (open.last() != latest or ratings.last() != worst) {
     lines.push("  Carried rating: {worst}")
   }
 

@@ -4,14 +4,14 @@ import ./evidence { Evidence }
 import ./factory_report { Finding }
 import ./factory_verdict { is_true_of, overall }
 import ./following {
-  establishes, is_first_order, is_met, is_needed, is_needed_by_any, is_worst_of, one_more_visit,
+  establishes, is_carried, is_first_order, is_met, is_needed, is_needed_by_any, one_more_visit,
   open_after, resolves, status_of,
 }
 import ./form { GroupSize }
 import ./inspection { Issue }
 import ./recheck { Need, needs_of, unmet }
 import ./remedy { Order }
-import ./verdict { Rating, StatedRating, worst }
+import ./verdict { Rating, StatedRating, Verdict, worst }
 
 // An issue as one visit found it. `position` is its place among that form's questions.
 pub data Sighting { issue: read Issue, date: time.Date, minimum: GroupSize, position: Int = 0 }
@@ -24,12 +24,14 @@ pub type Progress =
   | not_rechecked(since: time.Date)
   | resolved
 
-// Each reader keeps the rating that they were given, since the inspector's could show who spoke.
+// The worst rating that each reader has been given since the issue opened, if it's worse than their
+// latest. Each goes by their own ratings, since even a fall in the inspector's could show who
+// spoke.
 pub type CarriedRating {
-  pub readonly for_inspector: Rating,
-  pub readonly for_factory: StatedRating,
+  pub readonly for_inspector: Rating?,
+  pub readonly for_factory: StatedRating?,
 }
-  claim is_true_of(@for_factory, @for_inspector)
+  claim if @for_factory is some(told) and @for_inspector is some(found) { is_true_of(told, found) }
 
 fn factory_rating(issue: Issue, minimum: GroupSize) -> StatedRating {
   Finding.of(issue, minimum).verdict.rating
@@ -56,15 +58,17 @@ pub fn FollowUp.is_open(self) -> Bool { @progress is some(found) and found != :r
 // This is the rating that it adds to the overall one.
 pub fn FollowUp.rating(self) -> StatedRating { @carried else :exactly(:no_finding) }
 
+// Just one of the two may carry a rating. `Case.standing` says what is true of it then.
 pub spec fn FollowUp.is_true_of(self, found: FollowUp) -> Bool {
   @progress == found.progress
     and @order == found.order
-    and (@carried is none) == (found.carried is none)
-    and is_true_of(@rating(), found.rating().lowest())
+    and (if @carried is some(told) and found.carried is some(rating) {
+      is_true_of(told, rating.lowest())
+    })
 }
 
 pub fn Standing.for_inspector(self) -> FollowUp {
-  carried = @carried.map(rating => StatedRating.exactly(rating.for_inspector))
+  carried = (@carried?.for_inspector).map(rating => StatedRating.exactly(rating))
   FollowUp { progress: @progress, carried, order: @order }
 }
 
@@ -125,10 +129,20 @@ pub fn Case.of(trail: [Sighting]) -> Case {
   Case { open, needs: needs.keys(), was_resolved }
 }
 
-fn Case.carried(self) -> CarriedRating {
+// Pass each reader's latest rating if the issue is established again. Any other is milder than all
+// that an open issue has had.
+fn Case.carried(
+  self,
+  found_now: Rating = :no_finding,
+  told_now: StatedRating = :exactly(:no_finding),
+) -> CarriedRating? {
+  found = worst(@open.map(seen => seen.issue.verdict().rating) + [found_now])
+  told = overall(@open.map(seen => factory_rating(seen.issue, seen.minimum)) + [told_now])
+  if found == found_now and told == told_now { return none }
+
   CarriedRating {
-    for_inspector: worst(@open.map(seen => seen.issue.verdict().rating)),
-    for_factory: overall(@open.map(seen => factory_rating(seen.issue, seen.minimum))),
+    for_inspector: if found == found_now { none } else { found },
+    for_factory: if told == told_now { none } else { told },
   }
 }
 
@@ -141,20 +155,27 @@ fn Case.not_rechecked(self, since: time.Date, take missing: List<Need>) -> Stand
   Standing { progress: :not_rechecked(since), missing, carried: @carried(), order: @order() }
 }
 
-// True if each reader is given the worst rating that they were at these visits.
-spec fn is_carried_from(carried: CarriedRating?, open: [Sighting]) -> Bool {
-  carried is some(rating)
-    and is_worst_of(
-      :exactly(rating.for_inspector),
-      open.map(then => StatedRating.exactly(then.issue.verdict().rating)),
-    )
-    and is_worst_of(
-      rating.for_factory,
+// True if each reader is given the worst rating that they were at these visits, just when that is
+// worse than their latest.
+spec fn is_carried_from(
+  standing: Standing,
+  open: [Sighting],
+  found_now: Rating,
+  told_now: StatedRating,
+) -> Bool {
+  is_carried(
+    standing.for_inspector().carried,
+    open.map(then => StatedRating.exactly(then.issue.verdict().rating)),
+    :exactly(found_now),
+  )
+    and is_carried(
+      standing.for_factory().carried,
       open.map(then => Finding.of(then.issue, then.minimum).verdict.rating),
+      told_now,
     )
 }
 
-pub fn Case.standing(self, now: Issue) -> Standing {
+pub fn Case.standing(self, now: Issue, minimum: GroupSize) -> Standing {
   spec found = status_of(now)
   spec stays_open = not @open.is_empty() and not resolves(now, @open)
   claim if @open.is_empty() {
@@ -169,8 +190,8 @@ pub fn Case.standing(self, now: Issue) -> Standing {
       and (result.progress == :resolved) == not stays_open
   }
 
-  claim if stays_open and found != :established {
-    is_carried_from(result.carried, @open)
+  claim if stays_open {
+    is_carried_from(result, @open, now.verdict().rating, Finding.of(now, minimum).verdict.rating)
   } else {
     result.carried is none
   }
@@ -190,14 +211,18 @@ pub fn Case.standing(self, now: Issue) -> Standing {
         and not is_met(need, now.evidence))
   }
 
-  status = now.verdict().status
+  Verdict { status, rating, .. } = now.verdict()
   since = @open.first()?.date else {
     if status != :established { return Standing {} }
     return Standing { progress: if @was_resolved { :recurred } else { :new }, order: now.order }
   }
 
   match status {
-    :established => Standing { progress: :continuing(since), order: @order() else now.order }
+    :established => Standing {
+      progress: :continuing(since),
+      carried: @carried(rating, factory_rating(now, minimum)),
+      order: @order() else now.order,
+    }
     :suspected => Standing { progress: :signs_remain(since), carried: @carried(), order: @order() }
     :unsupported => {
       missing = unmet(@needs, now.evidence)
@@ -215,7 +240,7 @@ pub fn Case.standing(self, now: Issue) -> Standing {
 pub fn Case.standing_if_unlisted(self) -> Standing {
   claim if not @open.is_empty() {
     result.progress == :not_rechecked(@open[0].date)
-      and is_carried_from(result.carried, @open)
+      and is_carried_from(result, @open, :no_finding, :exactly(:no_finding))
       and is_first_order(result.order, @open, none)
   }
 

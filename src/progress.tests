@@ -39,7 +39,7 @@ fn follow(visits: Str, remedies: [Int] = []) -> Standing {
     trail.push(Sighting { issue: issues[at - 1], date: day(at), minimum: 3 })
   }
 
-  Case.of(trail).standing(issues[trail.size])
+  Case.of(trail).standing(issues[trail.size], 3)
 }
 
 fn progress_after(visits: Str) -> Progress? { follow(visits).progress }
@@ -74,7 +74,12 @@ test rating_carried {
   "AB?-" => :high
   "BA?-" => :high
   "AaB-" => :medium
-  "AB"   => none
+  "AB"   => :high
+  "ABB"  => :high
+  "BA"   => none
+  "ABA"  => none
+  "AaB"  => none
+  "AaBB" => none
   "Aa"   => none
 }
 

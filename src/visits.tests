@@ -250,6 +250,83 @@ fn short_visit() -> Form {
   visit_on(2, 4, three_report_overtime() + exits_seen(:compliance, "Cutting"))
 }
 
+// Overtime was high in January, and is now found to be isolated.
+fn Reader.milder_overtime(self) -> Text {
+  (finding, rating) = match self {
+    :inspector => ("established, isolated", "medium")
+    :factory => ("established", "at least medium")
+  }
+
+  """
+    [overtime] Is overtime voluntary?
+      Finding: {finding}
+      Rating: {rating}
+      Progress: continuing, open since 2027-01-05
+      Carried rating: high
+
+    """
+}
+
+fn admission() -> Form {
+  record = Entry {
+    question: "overtime",
+    source: :management_record,
+    department: "Sewing",
+    shows: :violation,
+  }
+
+  var entered = visit_on(2, 4, [record] + exits_seen(:compliance, "Cutting"))
+  entered.standard.established.admission_suffices = true
+  entered
+}
+
+test "neither a short visit nor management's admission reads as an improvement" {
+  reader = each(Reader.all)
+  forms = [Form.parse(example), each(short_visit(), admission())]
+  report = reader.report(if each(true, false) { copy forms } else { forms.reversed() })
+  expect report.contains("Overall rating: high\nOpen issues: 1 (0 overdue)\n")
+  expect report.contains(reader.milder_overtime())
+}
+
+test "an earlier rating that was equal or milder isn't carried" {
+  first = Form.parse(example)
+  again = visit_on(2, 4, first.evidence)
+  continuing = "Progress: continuing, open since 2027-01-05"
+  report = each_report([first, again])
+  expect lines_on(report, "overtime") == ["Rating: high", continuing]
+  expect lines_on(report, "exits") == ["Rating: critical", continuing]
+  expect lines_on(each_report([visit_on(1, 5, three_report_overtime()), again]), "overtime")
+    == ["Rating: high", continuing]
+}
+
+test "an issue that recurs carries nothing from before" {
+  (reader, rating) = each((Reader.inspector, "medium"), (Reader.factory, "at least medium"))
+  report = reader.report([
+    Form.parse(example),
+    short_visit(),
+    visit_on(3, 1, answers("overtime", :compliance, ["W01", "W02", "W09"])),
+    visit_on(4, 1, three_report_overtime()),
+  ])
+  expect lines_on(report, "overtime") == ["Rating: {rating}", "Progress: recurred"]
+  expect report.contains("Overall rating: {rating}\n")
+}
+
+test "lowering a question's severity doesn't shed its rating" {
+  var later = visit_on(2, 4, exits_seen(:violation, "Cutting"))
+  later.questions[1].severity = :minor
+  later.questions[1].remedy = Remedy { action: "Unlock the east door.", days: 1 }
+  (reader, rating) = each((Reader.inspector, "low"), (Reader.factory, "at least low"))
+  report = reader.report([Form.parse(example), later])
+  expect report.contains("Overall rating: critical\n")
+  expect lines_on(report, "exits") == [
+    "Rating: {rating}",
+    "Progress: continuing, open since 2027-01-05",
+    "Carried rating: critical",
+    "Action: Unlock the east door.",
+    "Due: 2027-02-05",
+  ]
+}
+
 test "an issue that isn't established now carries its worst rating, and not its last" {
   (latest, progress) = each(
     (visit_on(3, 1, []), "not rechecked"),
@@ -355,4 +432,39 @@ test "neither a carried rating nor a recheck shows whether a department's only w
   later.evidence = answers("overtime", :compliance, ["W05", "W06", "W07"])
   expect lines_on(each_report([each(spoke, kept_quiet), later]), "overtime")
     .has("Progress: resolved")
+}
+
+// The inspector rates these high and medium, but the factory is told "at least medium" of both.
+fn boiler_room_spoke() -> Form { survey(["W01", "W02", "W03", "W11"]) }
+fn boiler_room_kept_quiet() -> Form { survey(["W01", "W02", "W03", "W04"]) }
+
+fn in_february(entered: Form) -> Form { Form { ..entered, date: february([]).date } }
+
+test "a fall in the inspector's rating doesn't show the factory who spoke" {
+  later = in_february(boiler_room_kept_quiet())
+  expect lines_on(for_inspector([boiler_room_spoke(), later]), "overtime")
+    .has("Carried rating: high")
+  expect not for_inspector([boiler_room_kept_quiet(), later]).contains("Carried")
+
+  told = for_factory([
+    each(boiler_room_spoke(), boiler_room_kept_quiet()),
+    in_february(each(boiler_room_spoke(), boiler_room_kept_quiet())),
+  ])
+  expect told.contains("Overall rating: at least medium\n") and not told.contains("Carried")
+  expect told == for_factory([boiler_room_kept_quiet(), later])
+}
+
+test "the factory carries 'at least medium' past 'medium', since it may stand for 'high'" {
+  var later = in_february(survey(["W01", "W02", "W03", "W04", "W05", "W06"]))
+  later.questions[0].severity = :minor
+  (first, overall) = each((boiler_room_spoke(), "high"), (boiler_room_kept_quiet(), "medium"))
+  expect for_inspector([first, later]).contains("Overall rating: {overall}\n")
+
+  told = for_factory([first, later])
+  expect told.contains("Overall rating: at least medium\n")
+  expect lines_on(told, "overtime") == [
+    "Rating: medium",
+    "Progress: continuing, open since 2027-01-05",
+    "Carried rating: at least medium",
+  ]
 }
