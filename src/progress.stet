@@ -2,7 +2,7 @@
 import time
 import ./evidence { Evidence }
 import ./factory_report { Finding }
-import ./factory_verdict { is_true_of, overall }
+import ./factory_verdict { FactoryVerdict, is_true_of, overall }
 import ./following {
   establishes, is_carried, is_first_order, is_met, is_needed, is_needed_by_any, one_more_visit,
   open_after, resolves, status_of,
@@ -11,7 +11,7 @@ import ./form { GroupSize }
 import ./inspection { Issue }
 import ./recheck { Need, needs_of, unmet }
 import ./remedy { Order }
-import ./verdict { Rating, StatedRating, Verdict, worst }
+import ./verdict { Rating, StatedRating, worst }
 
 // An issue as one visit found it. `position` is its place among that form's questions.
 pub data Sighting { issue: read Issue, date: time.Date, minimum: GroupSize, position: Int = 0 }
@@ -33,8 +33,21 @@ pub type CarriedRating {
 }
   claim if @for_factory is some(told) and @for_inspector is some(found) { is_true_of(told, found) }
 
-fn factory_rating(issue: Issue, minimum: GroupSize) -> StatedRating {
-  Finding.of(issue, minimum).verdict.rating
+// What each reader is given at one visit.
+type Ratings { found: Rating, told: StatedRating }
+  claim is_true_of(@told, @found)
+
+fn Ratings.of(issue: Issue, minimum: GroupSize) -> Ratings {
+  claim result.found == issue.verdict().rating
+  claim result.told == Finding.of(issue, minimum).verdict.rating
+
+  found = issue.verdict().rating
+
+  // This only saves time. Rows are slow to count, and can only raise a rating to the inspector's.
+  without_rows = FactoryVerdict.of(issue, 0).rating
+  if without_rows.lowest() == found { return Ratings { found, told: without_rows } }
+
+  Ratings { found, told: Finding.of(issue, minimum).verdict.rating }
 }
 
 // Where an issue stands at the latest visit. It has no progress if it wasn't open before that
@@ -129,20 +142,20 @@ pub fn Case.of(trail: [Sighting]) -> Case {
   Case { open, needs: needs.keys(), was_resolved }
 }
 
-// Pass each reader's latest rating if the issue is established again. Any other is milder than all
-// that an open issue has had.
+// Pass the latest ratings if the issue is established again. Any others are milder than all that an
+// open issue has had.
 fn Case.carried(
   self,
-  found_now: Rating = :no_finding,
-  told_now: StatedRating = :exactly(:no_finding),
+  now: Ratings = Ratings { found: :no_finding, told: :exactly(:no_finding) },
 ) -> CarriedRating? {
-  found = worst(@open.map(seen => seen.issue.verdict().rating) + [found_now])
-  told = overall(@open.map(seen => factory_rating(seen.issue, seen.minimum)) + [told_now])
-  if found == found_now and told == told_now { return none }
+  given = @open.map(seen => Ratings.of(seen.issue, seen.minimum)) + [now]
+  found = worst(given.map(ratings => ratings.found))
+  told = overall(given.map(ratings => ratings.told))
+  if found == now.found and told == now.told { return none }
 
   CarriedRating {
-    for_inspector: if found == found_now { none } else { found },
-    for_factory: if told == told_now { none } else { told },
+    for_inspector: if found == now.found { none } else { found },
+    for_factory: if told == now.told { none } else { told },
   }
 }
 
@@ -211,7 +224,7 @@ pub fn Case.standing(self, now: Issue, minimum: GroupSize) -> Standing {
         and not is_met(need, now.evidence))
   }
 
-  Verdict { status, rating, .. } = now.verdict()
+  status = now.verdict().status
   since = @open.first()?.date else {
     if status != :established { return Standing {} }
     return Standing { progress: if @was_resolved { :recurred } else { :new }, order: now.order }
@@ -220,7 +233,7 @@ pub fn Case.standing(self, now: Issue, minimum: GroupSize) -> Standing {
   match status {
     :established => Standing {
       progress: :continuing(since),
-      carried: @carried(rating, factory_rating(now, minimum)),
+      carried: @carried(Ratings.of(now, minimum)),
       order: @order() else now.order,
     }
     :suspected => Standing { progress: :signs_remain(since), carried: @carried(), order: @order() }
