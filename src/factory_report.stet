@@ -151,11 +151,13 @@ proof fn each_rating_is_true(
   require report.unlisted.size == unlisted.size
   require every at, finding in report.findings {
     is_true_of(finding.verdict.rating, issues[at].verdict().rating)
+      and standings[at].is_true_beside(finding.verdict.rating, issues[at].verdict().rating)
       and finding.follow_up == standings[at].for_factory()
   }
 
   require every at, finding in report.unlisted {
-    finding.follow_up == unlisted[at].standing.for_factory()
+    unlisted[at].standing.is_true_beside(:exactly(:no_finding), :no_finding)
+      and finding.follow_up == unlisted[at].standing.for_factory()
   }
 
   claim are_true_of(report.ratings(), inspectors_ratings(issues, standings, unlisted))
@@ -198,6 +200,14 @@ pub fn FactoryReport.of_history(visits: History) -> FactoryReport fails NamesInt
   claim if succeeds {
     every at, finding in result.findings {
       finding.follow_up == visits.standings()[at].for_factory()
+    }
+  }
+
+  // The worst that the factory is told of an issue is true of the worst that the inspector is.
+  claim if succeeds {
+    every at, finding in result.findings {
+      visits.standings()[at]
+        .is_true_beside(finding.verdict.rating, inspected.issues[at].verdict().rating)
     }
   }
 

@@ -22,8 +22,23 @@ pub spec fn is_true_of(stated: StatedRating, rating: Rating) -> Bool {
   }
 }
 
+// "At least medium" may stand for "high", so it comes between "medium" and "high".
+pub spec fn rank(stated: StatedRating) -> Int {
+  match stated {
+    :exactly(rating) => 2 * Int(rating)
+    :at_least(rating) => 2 * Int(rating) + 1
+  }
+}
+
+// True if none of `stated` goes beyond all the ratings, and each rating is allowed for by one of
+// them.
 pub spec fn are_true_of(stated: [StatedRating], ratings: [Rating]) -> Bool {
-  stated.size == ratings.size and every at, one in stated { is_true_of(one, ratings[at]) }
+  (every one in stated {
+    is_true_of(one, one.lowest()) and any rating in ratings { Int(one.lowest()) <= Int(rating) }
+  })
+    and every rating in ratings {
+      any one in stated { rank(:exactly(rating)) <= rank(one) + 1 }
+    }
 }
 
 pub spec fn FactoryVerdict.is_true_of(self, found: Verdict) -> Bool {
@@ -75,9 +90,15 @@ fn if_widespread(stated: StatedRating) -> Rating {
 
 // This takes only what the factory is told, so it can add nothing to that.
 pub fn overall(ratings: [StatedRating]) -> StatedRating {
-  // If each rating is true of the inspector's, this is true of the worst of those.
+  // If the ratings are true of the inspector's, this is true of the worst of those.
   claim every actual: List<Rating> {
     if are_true_of(ratings, actual) { is_true_of(result, worst(actual)) }
+  }
+
+  // It's also the worst of them.
+  claim if not ratings.is_empty()
+      and every stated in ratings { is_true_of(stated, stated.lowest()) } {
+    ratings.has(result) and every stated in ratings { rank(stated) <= rank(result) }
   }
 
   lowest = worst(ratings.map(stated => stated.lowest()))

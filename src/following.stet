@@ -3,6 +3,7 @@
 import ./counting { count_different }
 import ./disclosure { evidence_in }
 import ./evidence { Evidence, deniers, speakers }
+import ./factory_verdict { rank }
 import ./form { Form }
 import ./inspection { Inspection, Issue }
 import ./progress { Sighting }
@@ -107,14 +108,6 @@ pub proof fn one_more_visit(trail: [Sighting], at: Int) {
     } else {
       before
     }
-}
-
-// "At least medium" may stand for "high", so it comes between "medium" and "high".
-pub spec fn rank(stated: StatedRating) -> Int {
-  match stated {
-    :exactly(rating) => 2 * Int(rating)
-    :at_least(rating) => 2 * Int(rating) + 1
-  }
 }
 
 // True if `carried` is the worst of the earlier ratings, or is none as no earlier one was worse.

@@ -2,7 +2,7 @@
 import time
 import ./evidence { Evidence }
 import ./factory_report { Finding }
-import ./factory_verdict { FactoryVerdict, is_true_of, overall }
+import ./factory_verdict { FactoryVerdict, are_true_of, is_true_of, overall, rank }
 import ./following {
   establishes, is_carried, is_first_order, is_met, is_needed, is_needed_by_any, one_more_visit,
   open_after, resolves, status_of,
@@ -34,12 +34,13 @@ pub type CarriedRating {
   claim if @for_factory is some(told) and @for_inspector is some(found) { is_true_of(told, found) }
 
 // What each reader is given at one visit.
-type Ratings { found: Rating, told: StatedRating }
-  claim is_true_of(@told, @found)
+internal type Ratings { pub readonly found: Rating, pub readonly told: StatedRating }
 
-fn Ratings.of(issue: Issue, minimum: GroupSize) -> Ratings {
-  claim result.found == issue.verdict().rating
-  claim result.told == Finding.of(issue, minimum).verdict.rating
+const unrated = Ratings { found: :no_finding, told: :exactly(:no_finding) }
+
+internal fn Ratings.of(issue: Issue, minimum: GroupSize) -> Ratings {
+  claim result.found == issue.verdict().rating and is_true_of(result.told, result.found)
+  claim if Finding.of(issue, minimum) returns finding { result.told == finding.verdict.rating }
 
   found = issue.verdict().rating
 
@@ -71,13 +72,23 @@ pub fn FollowUp.is_open(self) -> Bool { @progress is some(found) and found != :r
 // This is the rating that it adds to the overall one.
 pub fn FollowUp.rating(self) -> StatedRating { @carried else :exactly(:no_finding) }
 
-// Just one of the two may carry a rating. `Case.standing` says what is true of it then.
+// Just one of the two may carry a rating. `Standing.is_true_beside` covers that.
 pub spec fn FollowUp.is_true_of(self, found: FollowUp) -> Bool {
   @progress == found.progress
     and @order == found.order
     and (if @carried is some(told) and found.carried is some(rating) {
       is_true_of(told, rating.lowest())
     })
+}
+
+// Given each reader's latest rating, this is true if the factory's worst is true of the
+// inspector's.
+pub spec fn Standing.is_true_beside(self, told: StatedRating, found: Rating) -> Bool {
+  worst_told = @carried?.for_factory else told
+  worst_found = @carried?.for_inspector else found
+  is_true_of(worst_told, worst_found)
+    and rank(worst_told) >= rank(told)
+    and Int(worst_found) >= Int(found)
 }
 
 pub fn Standing.for_inspector(self) -> FollowUp {
@@ -98,6 +109,7 @@ pub type Case {
   needs: List<Need>,  // all that those visits call for
   was_resolved: Bool,
 }
+  claim every seen in @open { establishes(seen) }
   claim every need: Need { @needs.has(need) == is_needed_by_any(need, @open) }
 
 fn are_met(needs: Set<Need>, now: [Evidence]) -> Bool {
@@ -144,13 +156,17 @@ pub fn Case.of(trail: [Sighting]) -> Case {
 
 // Pass the latest ratings if the issue is established again. Any others are milder than all that an
 // open issue has had.
-fn Case.carried(
-  self,
-  now: Ratings = Ratings { found: :no_finding, told: :exactly(:no_finding) },
-) -> CarriedRating? {
+fn Case.carried(self, now: Ratings = unrated) -> CarriedRating? {
+  proved require is_true_of(now.told, now.found)
+
+  claim is_carried_from(result, @open, now)
+  claim is_true_of(result?.for_factory else now.told, result?.for_inspector else now.found)
+
   given = @open.map(seen => Ratings.of(seen.issue, seen.minimum)) + [now]
   found = worst(given.map(ratings => ratings.found))
   told = overall(given.map(ratings => ratings.told))
+  prove are_true_of(given.map(ratings => ratings.told), given.map(ratings => ratings.found))
+  prove is_true_of(told, found)
   if found == now.found and told == now.told { return none }
 
   CarriedRating {
@@ -170,22 +186,13 @@ fn Case.not_rechecked(self, since: time.Date, take missing: List<Need>) -> Stand
 
 // True if each reader is given the worst rating that they were at these visits, just when that is
 // worse than their latest.
-spec fn is_carried_from(
-  standing: Standing,
-  open: [Sighting],
-  found_now: Rating,
-  told_now: StatedRating,
-) -> Bool {
+spec fn is_carried_from(carried: CarriedRating?, open: [Sighting], now: Ratings) -> Bool {
+  earlier = open.map(then => Ratings.of(then.issue, then.minimum))
   is_carried(
-    standing.for_inspector().carried,
-    open.map(then => StatedRating.exactly(then.issue.verdict().rating)),
-    :exactly(found_now),
-  )
-    and is_carried(
-      standing.for_factory().carried,
-      open.map(then => Finding.of(then.issue, then.minimum).verdict.rating),
-      told_now,
-    )
+    (carried?.for_inspector).map(rating => StatedRating.exactly(rating)),
+    earlier.map(then => StatedRating.exactly(then.found)),
+    :exactly(now.found),
+  ) and is_carried(carried?.for_factory, earlier.map(then => then.told), now.told)
 }
 
 pub fn Case.standing(self, now: Issue, minimum: GroupSize) -> Standing {
@@ -203,11 +210,15 @@ pub fn Case.standing(self, now: Issue, minimum: GroupSize) -> Standing {
       and (result.progress == :resolved) == not stays_open
   }
 
-  claim if stays_open {
-    is_carried_from(result, @open, now.verdict().rating, Finding.of(now, minimum).verdict.rating)
-  } else {
+  claim if not stays_open {
     result.carried is none
+  } else if found == :established {
+    is_carried_from(result.carried, @open, Ratings.of(now, minimum))
+  } else {
+    is_carried_from(result.carried, @open, unrated)
   }
+
+  claim if Ratings.of(now, minimum) returns given { result.is_true_beside(given.told, given.found) }
 
   claim if found == :established {
     is_first_order(result.order, @open, now.order)
@@ -253,9 +264,11 @@ pub fn Case.standing(self, now: Issue, minimum: GroupSize) -> Standing {
 pub fn Case.standing_if_unlisted(self) -> Standing {
   claim if not @open.is_empty() {
     result.progress == :not_rechecked(@open[0].date)
-      and is_carried_from(result, @open, :no_finding, :exactly(:no_finding))
+      and is_carried_from(result.carried, @open, unrated)
       and is_first_order(result.order, @open, none)
   }
+
+  claim result.is_true_beside(:exactly(:no_finding), :no_finding)
 
   since = @open.first()?.date else return Standing {}
   @not_rechecked(since, unmet(@needs, []))
