@@ -2,13 +2,14 @@
 import time
 import ./disclosure { Breakdown, each_row_shows_a_department }
 import ./evidence { Headcount, source_shows }
-import ./factory_verdict { FactoryVerdict, are_true_of, is_true_of, overall }
+import ./factory_verdict { FactoryVerdict, are_true_of, is_true_of, overall, rank }
+import ./following { inspectors_ratings }
 import ./form { GroupSize }
 import ./history { History, UnlistedIssue }
 import ./inspection { Inspection, Issue }
 import ./names
 import ./progress { FollowUp, Standing }
-import ./verdict { Rating, Scope, StatedRating, worst }
+import ./verdict { Scope, StatedRating, worst }
 import ./wording {
   Piece, heading, open_issues_line, outstanding_lines, printed, progress_line, share, summary,
   title,
@@ -130,15 +131,19 @@ fn draft(visits: History) -> FactoryReport {
   }
 }
 
-spec fn inspectors_ratings(
-  issues: [Issue],
+// True if `stated` is as bad as each rating that the factory is given, carried or not.
+pub spec fn covers(
+  stated: StatedRating,
+  inspected: Inspection,
   standings: [Standing],
   unlisted: [UnlistedIssue],
-) -> [Rating] {
-  issues.map(issue => issue.verdict().rating)
-    + (standings + unlisted.map(issue => issue.standing)).map(
-      standing => standing.carried?.for_inspector else :no_finding
-    )
+) -> Bool {
+  (every issue in inspected.issues {
+    Finding.of(issue, inspected.minimum_group) returns _
+      and rank(Finding.of(issue, inspected.minimum_group).verdict.rating) <= rank(stated)
+  })
+    and (every standing in standings { rank(standing.for_factory().rating()) <= rank(stated) })
+    and every issue in unlisted { rank(issue.standing.for_factory().rating()) <= rank(stated) }
 }
 
 proof fn each_rating_is_true(
@@ -161,6 +166,14 @@ proof fn each_rating_is_true(
   }
 
   claim are_true_of(report.ratings(), inspectors_ratings(issues, standings, unlisted))
+  claim every at, finding in report.findings {
+    report.ratings()[at] == finding.verdict.rating
+      and report.ratings()[issues.size + at] == standings[at].for_factory().rating()
+  }
+
+  claim every at, issue in unlisted {
+    report.ratings()[2 * issues.size + at] == issue.standing.for_factory().rating()
+  }
 }
 
 pub fn FactoryReport.of(take inspected: Inspection) -> FactoryReport fails NamesInterviewee {
@@ -224,6 +237,10 @@ pub fn FactoryReport.of_history(visits: History) -> FactoryReport fails NamesInt
       result.overall_rating(),
       worst(inspectors_ratings(inspected.issues, visits.standings(), visits.unlisted())),
     )
+  }
+
+  claim if succeeds {
+    covers(result.overall_rating(), inspected, visits.standings(), visits.unlisted())
   }
 
   // All that `render` prints has been searched, and only a mention stops a report.

@@ -5,12 +5,13 @@ import ./disclosure { evidence_in }
 import ./evidence { Evidence, deniers, speakers }
 import ./factory_verdict { rank }
 import ./form { Form }
+import ./history { UnlistedIssue }
 import ./inspection { Inspection, Issue }
-import ./progress { Sighting }
+import ./progress { Sighting, Standing }
 import ./reading { are_issues_of, is_valid, same_name }
 import ./recheck { Need }
 import ./remedy { Order }
-import ./verdict { StatedRating, Status, is_established }
+import ./verdict { Rating, StatedRating, Status, is_established }
 
 pub spec fn answering(items: [Evidence]) -> Int {
   count_different(speakers(items, :violation)) + count_different(deniers(items))
@@ -116,6 +117,17 @@ pub spec fn is_carried(carried: StatedRating?, earlier: [StatedRating], now: Sta
   earlier.has(worst)
     and rank(worst) > rank(now)
     and every rating in earlier { rank(rating) <= rank(worst) }
+}
+
+pub spec fn inspectors_ratings(
+  issues: [Issue],
+  standings: [Standing],
+  unlisted: [UnlistedIssue],
+) -> [Rating] {
+  issues.map(issue => issue.verdict().rating)
+    + (standings + unlisted.map(issue => issue.standing)).map(
+      standing => standing.carried?.for_inspector else :no_finding
+    )
 }
 
 // True if `order` is that of the first of these visits that has one, or else is `otherwise`.

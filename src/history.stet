@@ -1,10 +1,11 @@
 // The visits to one factory, in order of date.
 import time
-import ./following { are_sightings_at, go_together, is_visit_of, open_after, trail_of }
+import ./factory_report { Finding }
+import ./following { are_sightings_at, go_together, is_visit_of, open_after, resolves, trail_of }
 import ./form { Form }
 import ./inspection { Inspection, Issue, Problem }
 import ./names { NameKey }
-import ./progress { Case, Sighting, Standing }
+import ./progress { Case, Sighting, Standing, is_no_better }
 import ./reading { same_name }
 
 // A report is on the latest visit, in the light of the earlier ones.
@@ -123,6 +124,13 @@ pub fn History.standings(self) -> List<Standing> {
     result[at] == Case.of(trail_of(issue.id, @sightings())).standing(issue, @latest.minimum_group)
   }
 
+  claim every at, issue in @latest.issues {
+    open = open_after(trail_of(issue.id, @sightings()))
+    if not resolves(issue, open) and Finding.of(issue, @latest.minimum_group) returns finding {
+      is_no_better(result[at].carried, finding.verdict.rating, issue.verdict().rating, open)
+    }
+  }
+
   trails = by_question(@sightings())
   @latest.issues.map(
     issue => Case.of(trails.get(names.key(issue.id)) else []).standing(issue, @latest.minimum_group)
@@ -169,6 +177,15 @@ pub fn History.unlisted(self) -> List<UnlistedIssue> {
 
   claim every issue in result {
     issue.standing == Case.of(trail_of(issue.id, @sightings())).standing_if_unlisted()
+  }
+
+  claim every issue in result {
+    is_no_better(
+      issue.standing.carried,
+      :exactly(:no_finding),
+      :no_finding,
+      open_after(trail_of(issue.id, @sightings())),
+    )
   }
 
   if @earlier.is_empty() { return [] }  // This only saves time.

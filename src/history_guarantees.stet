@@ -2,15 +2,20 @@
 import ./counting { any_split_same_count }
 import ./disclosure { evidence_in }
 import ./evidence { Evidence, deniers, speakers }
+import ./factory_report { FactoryReport, Finding, covers }
+import ./factory_verdict { rank }
 import ./following {
-  answering, establishes, is_met, is_needed, is_needed_by_any, one_more_visit, open_after, resolves,
-  status_of,
+  answering, establishes, inspectors_ratings, is_met, is_needed, is_needed_by_any, one_more_visit,
+  open_after, resolves, status_of, trail_of,
 }
 import ./form { GroupSize }
 import ./guarantees { repeats_and_clean_records_change_nothing }
+import ./history { History }
 import ./inspection { Issue }
-import ./progress { Case, Sighting }
+import ./progress { Case, Ratings, Sighting }
+import ./reading { same_name }
 import ./recheck { Need }
+import ./verdict { StatedRating }
 
 spec fn rechecks(now: Issue, then: Sighting) -> Bool {
   (every item in now.evidence { item.shows == :compliance }) and every need: Need {
@@ -43,6 +48,94 @@ pub proof fn records_alone_resolve_nothing(now: Issue, then: Sighting) {
     if item.shows == :violation and item.source is not :interview(_) {
       is_needed(:exhibit(item.department), then.issue, then.minimum)
     }
+  }
+}
+
+// True if `then` established an issue that no visit has resolved since, the latest included.
+spec fn is_still_open(then: Sighting, sightings: [Sighting], latest: [Issue]) -> Bool {
+  open = open_after(trail_of(then.issue.id, sightings))
+  open.has(then) and every issue in latest {
+    if same_name(issue.id, then.issue.id) { not resolves(issue, open) }
+  }
+}
+
+// Whatever later visits ask, find or leave out, an open issue never reads as an improvement.
+pub proof fn no_visit_improves_the_inspectors_overall_rating(visits: History, then: Sighting) {
+  spec issues = visits.latest.issues
+
+  require is_still_open(then, visits.sightings(), issues)
+  require every issue in issues {
+    issue.verdict() returns _ and Finding.of(issue, visits.latest.minimum_group) returns _
+  }
+
+  claim if visits.standings() returns standings
+      and visits.unlisted() returns unlisted
+      and Ratings.of(then.issue, then.minimum) returns was {
+    any rating in inspectors_ratings(issues, standings, unlisted) { Int(rating) >= Int(was.found) }
+  }
+
+  if visits.standings() returns standings
+      and visits.unlisted() returns unlisted
+      and Ratings.of(then.issue, then.minimum) returns was {
+    ratings = inspectors_ratings(issues, standings, unlisted)
+    if issues.find_where(issue => same_name(issue.id, then.issue.id)) is some(at) {
+      prove trail_of(issues[at].id, visits.sightings())
+        == trail_of(then.issue.id, visits.sightings())
+      prove max(
+        Int(issues[at].verdict().rating),
+        Int(standings[at].carried?.for_inspector else :no_finding),
+      ) >= Int(was.found)
+      prove max(Int(ratings[at]), Int(ratings[issues.size + at])) >= Int(was.found)
+    } else {
+      prove any issue in unlisted { same_name(issue.id, then.issue.id) }
+      if unlisted.find_where(issue => same_name(issue.id, then.issue.id)) is some(at) {
+        prove trail_of(unlisted[at].id, visits.sightings())
+          == trail_of(then.issue.id, visits.sightings())
+        prove Int(unlisted[at].standing.carried?.for_inspector else :no_finding) >= Int(was.found)
+        prove Int(ratings[2 * issues.size + at]) >= Int(was.found)
+      }
+    }
+  }
+}
+
+proof fn an_open_issue_is_covered(visits: History, then: Sighting, overall: StatedRating) {
+  spec issues = visits.latest.issues
+
+  require is_still_open(then, visits.sightings(), issues)
+  require visits.standings() returns _, visits.unlisted() returns _
+  require covers(overall, visits.latest, visits.standings(), visits.unlisted())
+
+  claim if Ratings.of(then.issue, then.minimum) returns was { rank(overall) >= rank(was.told) }
+
+  if Ratings.of(then.issue, then.minimum) returns was {
+    if issues.find_where(issue => same_name(issue.id, then.issue.id)) is some(at) {
+      prove trail_of(issues[at].id, visits.sightings())
+        == trail_of(then.issue.id, visits.sightings())
+      finding = Finding.of(issues[at], visits.latest.minimum_group)
+      prove max(rank(finding.verdict.rating), rank(visits.standings()[at].for_factory().rating()))
+        >= rank(was.told)
+    } else {
+      unlisted = visits.unlisted()
+      prove any issue in unlisted { same_name(issue.id, then.issue.id) }
+      if unlisted.find_where(issue => same_name(issue.id, then.issue.id)) is some(at) {
+        prove trail_of(unlisted[at].id, visits.sightings())
+          == trail_of(then.issue.id, visits.sightings())
+        prove rank(unlisted[at].standing.for_factory().rating()) >= rank(was.told)
+      }
+    }
+  }
+}
+
+pub proof fn no_visit_improves_the_factorys_overall_rating(visits: History, then: Sighting) {
+  require is_still_open(then, visits.sightings(), visits.latest.issues)
+
+  claim if FactoryReport.of_history(visits) returns report
+      and Ratings.of(then.issue, then.minimum) returns was {
+    rank(report.overall_rating()) >= rank(was.told)
+  }
+
+  if FactoryReport.of_history(visits) returns report {
+    an_open_issue_is_covered(visits, then, report.overall_rating())
   }
 }
 

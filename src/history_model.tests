@@ -316,3 +316,27 @@ test "a swap of two answers at any visit shows only if it changes that visit's r
     }
   }
 }
+
+fn rating_after(label: Str, lines: [Text]) -> Text {
+  lines.filter_map(line => line.strip_prefix(label)).first() else panic("no such line")
+}
+
+// This reads only what was printed, and asks the model nothing but which visits hold an issue open.
+test "while an issue is open, no report is better overall than a rating that it has had" (
+  visits: Visits,
+) {
+  forms = forms_for(visits)
+  reports = List.filled_by(forms.size, n => outlines(forms[..n + 1]))
+  for latest, now in reports {
+    for q in 0..2 {
+      for n in open_after(visits[..latest + 1], q) {
+        for (before, after) in [(reports[n].0, now.0), (reports[n].1, now.1)] {
+          section =
+            before.find_where(line => line.starts_with("[Q{q}]")) else panic("it was listed")
+          expect rank(rating_after("Overall rating: ", after))
+            >= rank(rating_after("  Rating: ", before[section..]))
+        }
+      }
+    }
+  }
+}

@@ -2,6 +2,7 @@
 import ./evidence {
   Evidence, Source, Tally, by_department, count_workers, source_shows, workers_saying,
 }
+import ./following { inspectors_ratings }
 import ./history { History }
 import ./inspection { Inspection, Issue }
 import ./names
@@ -16,6 +17,12 @@ import ./wording {
 pub fn render(take inspected: Inspection) -> Text { render_history(History.of_one(inspected)) }
 
 pub fn render_history(visits: History) -> Text {
+  claim before summary(_, _, _, given) {
+    given == :exactly(
+      worst(inspectors_ratings(visits.latest.issues, visits.standings(), visits.unlisted()))
+    )
+  }
+
   inspected = visits.latest
   verdicts = inspected.issues.map(issue => issue.verdict())
   statuses = verdicts.map(found => found.status)
@@ -24,7 +31,9 @@ pub fn render_history(visits: History) -> Text {
   follow_ups = standings.map(standing => standing.for_inspector())
     + unlisted.map(issue => issue.standing.for_inspector())
   carried = follow_ups.map(found => found.rating().lowest())
-  overall = worst(verdicts.map(found => found.rating) + carried)
+  ratings = verdicts.map(found => found.rating) + carried
+  prove ratings == inspectors_ratings(inspected.issues, standings, unlisted)
+  overall = worst(ratings)
   var report =
     "INSPECTOR'S REPORT\nConfidential: this identifies workers. Never give it to the factory.\n\n"
   report += printed(summary(inspected.factory, inspected.date, statuses, :exactly(overall)))

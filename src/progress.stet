@@ -154,12 +154,28 @@ pub fn Case.of(trail: [Sighting]) -> Case {
   Case { open, needs: needs.keys(), was_resolved }
 }
 
+// True if each reader's latest rating, or their carried one, is as bad as any at these visits.
+pub spec fn is_no_better(
+  carried: CarriedRating?,
+  told: StatedRating,
+  found: Rating,
+  open: [Sighting],
+) -> Bool {
+  every then in open {
+    if Ratings.of(then.issue, then.minimum) returns was {
+      max(rank(told), rank(carried?.for_factory else :exactly(:no_finding))) >= rank(was.told)
+        and max(Int(found), Int(carried?.for_inspector else :no_finding)) >= Int(was.found)
+    }
+  }
+}
+
 // Pass the latest ratings if the issue is established again. Any others are milder than all that an
 // open issue has had.
 fn Case.carried(self, now: Ratings = unrated) -> CarriedRating? {
   proved require is_true_of(now.told, now.found)
 
   claim is_carried_from(result, @open, now)
+  claim is_no_better(result, now.told, now.found, @open)
   claim is_true_of(result?.for_factory else now.told, result?.for_inspector else now.found)
 
   given = @open.map(seen => Ratings.of(seen.issue, seen.minimum)) + [now]
@@ -218,6 +234,10 @@ pub fn Case.standing(self, now: Issue, minimum: GroupSize) -> Standing {
     is_carried_from(result.carried, @open, unrated)
   }
 
+  claim if stays_open and Finding.of(now, minimum) returns finding {
+    is_no_better(result.carried, finding.verdict.rating, now.verdict().rating, @open)
+  }
+
   claim if Ratings.of(now, minimum) returns given { result.is_true_beside(given.told, given.found) }
 
   claim if found == :established {
@@ -268,6 +288,7 @@ pub fn Case.standing_if_unlisted(self) -> Standing {
       and is_first_order(result.order, @open, none)
   }
 
+  claim is_no_better(result.carried, :exactly(:no_finding), :no_finding, @open)
   claim result.is_true_beside(:exactly(:no_finding), :no_finding)
 
   since = @open.first()?.date else return Standing {}
