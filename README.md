@@ -80,6 +80,9 @@ it since it opened, all these hold:
   if fewer.
 - Someone answers it now from every department where at least that visit's minimum group answered.
 
+If one of those departments has closed or been renamed, the later form has to list its old name, and
+have evidence from it. Otherwise the issue can't be resolved.
+
 Both reports then have these lines after the issue's rating:
 
     Progress: not rechecked, open since 2027-01-05
@@ -96,8 +99,10 @@ Both reports then have these lines after the issue's rating:
 | `not rechecked, open since DATE` | is any other open one. The inspector also gets a `Missing:` line, which says what was lacking and where |
 | `resolved` | was resolved at the latest visit |
 
-- An open issue that isn't established now carries the rating that the same reader was given when it
-  last was. That counts toward the overall rating.
+- An open issue carries the worst rating that the same reader was given at the visits that have
+  established it since it opened, even if its severity was lowered later. That counts toward the
+  overall rating. If it's established now, the line appears only if an earlier rating was worse. An
+  issue that recurs carries nothing from before it was resolved.
 - An open issue's action and due date are set, even with one form, by the first visit since it
   opened that establishes it and has a remedy. It's overdue if the latest visit is after that date.
 - Open issues that the latest form doesn't list come last, in the order that they opened, with their
@@ -117,6 +122,9 @@ evidence, notes or standards, and no count from an earlier visit.
 - With no scope, an established issue is rated "at least low" if it is minor, and "at least medium"
   if it is serious. The overall rating is the worst that the factory is told. It begins with "at
   least" just when it would be worse were every issue with no scope widespread.
+- Its carried rating goes only by what it was told, where "at least medium" is between "medium" and
+  "high", and "at least low" between "low" and "medium". So for a continuing issue, one report may
+  have that line when the other doesn't.
 - One more report of a violation can withhold the rows, and so turn "high" into "at least medium".
 - A count is shown only if those who reported a violation, and those who didn't, each number at
   least `minimum_group`.
@@ -132,7 +140,8 @@ evidence, notes or standards, and no count from an earlier visit.
 The status is always told, and it can point to a worker who alone could have raised the issue, such
 as maternity pay. If the standard needed every worker who was asked, "established" or "widespread"
 can show that they all spoke, even with no count. Whether an issue is resolved can show where
-workers were asked. So read the report before sending it.
+workers were asked. So across visits, a swap of two workers' answers is hidden only if both
+answered. Read the report before sending it.
 
 ## As a library
 Add it to your project with `stet add DIR labor/findings`, where DIR is this folder. It does no
@@ -151,8 +160,9 @@ pub fn both_reports(sources: [List<u8>]) -> (Text, Text) {
 For a single form, `Inspection.of`, `render_for_inspector` and `FactoryReport.of` do the same.
 
 For a layout of your own, use each of `visits.latest.issues` and its `verdict()`, with
-`visits.standings()` and `visits.unlisted()`. For the factory, use a FactoryReport's `findings`,
-`unlisted` and `overall_rating()`, which hold no more of a scope or a rating than it prints.
+`visits.standings()` and `visits.unlisted()`. A standing's `for_inspector()` has the carried rating
+to print, if any. For the factory, use a FactoryReport's `findings`, `unlisted` and
+`overall_rating()`, which hold no more of a scope or a rating than it prints.
 
 ## What is proved, and what isn't
 The proofs start from parsed forms, and end at the findings that are about to be printed. They
@@ -183,8 +193,11 @@ Proved of following an issue:
 - An established violation stays open until one later visit finds no sign of it and rechecks it. A
   visit with only management's records, or with no evidence, never does.
 - An open issue that the latest form leaves out is still among the findings.
+- While an issue is open, neither report's overall rating is better than a rating that it gave that
+  issue at a visit that established it since it opened. The inspector's is exactly the worst of the
+  latest visit's ratings and the carried ones.
 - Adding management's records of compliance, at any visits, changes no progress, action or due date,
-  nor the visit that a rating is carried from, nor the inspector's rating there. Nor does who said
+  nor the visits that a rating is carried from, nor the inspector's ratings there. Nor does who said
   what change a progress, an action or a due date, if the same workers answered and each status is
   the same.
 
@@ -192,8 +205,8 @@ Proved of the factory's version:
 - Each issue has the inspector's status, progress, action and due date, and none is left out.
 - An issue is called widespread, and its rating begins with "at least", exactly as "What the factory
   sees" says.
-- Every scope, rating and carried rating, and the overall rating, is true of the inspector's
-  findings.
+- Every scope and rating, and the overall rating, is true of the inspector's findings. A carried
+  rating is true of the worst that the inspector has given the issue since it opened.
 - Swapping two workers' answers to a question changes nothing in that visit's finding, unless it
   changes the rows.
 - A total counts the workers who answered that question. A department's row counts just those in
@@ -217,9 +230,8 @@ Only tested:
 - That a swap of answers in any visit's form changes nothing in the factory's whole report but by
   that visit's rows. The proofs are of one issue's evidence, its finding and its progress.
 - That management's records of compliance leave the factory's carried rating as it was.
-- What is overdue, the count of open issues, the inspector's overall rating, the `Missing:` line,
-  and the order and wording of unlisted issues. Both reports on several visits are compared with a
-  plain model.
+- What is overdue, the count of open issues, the `Missing:` line, and the order and wording of
+  unlisted issues. Both reports on several visits are compared with a plain model.
 - The printed text of both reports, with their summaries, and that identifiers and notes leave no
   trace in the factory's.
 - That another project can add the library, and gets the same reports as the command.
