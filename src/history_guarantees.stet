@@ -59,7 +59,8 @@ spec fn is_still_open(then: Sighting, sightings: [Sighting], latest: [Issue]) ->
   }
 }
 
-// Whatever later visits ask, find or leave out, an open issue never reads as an improvement.
+// Whatever later visits ask, find or leave out, an open issue never reads as an improvement. The
+// inspector's report is proved to give the worst of `inspectors_ratings` as its overall rating.
 pub proof fn no_visit_improves_the_inspectors_overall_rating(visits: History, then: Sighting) {
   spec issues = visits.latest.issues
 
@@ -74,6 +75,7 @@ pub proof fn no_visit_improves_the_inspectors_overall_rating(visits: History, th
     any rating in inspectors_ratings(issues, standings, unlisted) { Int(rating) >= Int(was.found) }
   }
 
+  // Either the latest form lists the issue, or it's among the unlisted ones.
   if visits.standings() returns standings
       and visits.unlisted() returns unlisted
       and Ratings.of(then.issue, then.minimum) returns was {
