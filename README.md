@@ -165,13 +165,14 @@ to print, if any. For the factory, use a FactoryReport's `findings`, `unlisted` 
 `overall_rating()`, which hold no more of a scope or a rating than it prints.
 
 ## What is proved, and what isn't
-The proofs start from parsed forms, and end at the findings that are about to be printed. They
-cover calls that return, and take on trust which spellings of a name match.
+The proofs start from parsed forms, and end at the findings that are about to be printed. They don't
+rule out a crash, and they take on trust which spellings of a name match. In them, a worker is one
+listed identifier, so someone who is listed as both `Sok Dara` and `Dara Sok` is two workers.
 
 Proved of reading a form:
-- It is accepted exactly when no listed name is blank or repeated, no two interviewees are spelled
-  alike, each entry's question, interviewee and department are listed and go together, and no
-  remedy would fall due after the year 9999.
+- It is accepted exactly when no question id, department or interviewee is blank or listed twice, no
+  two interviewees are spelled alike, each entry's question, interviewee and department are listed
+  and go together, and no remedy would fall due after the year 9999.
 - Each question's issue has its severity, its standard, its remedy's action and due date, and
   exactly the entries on it, each under the worker and department that the form lists.
 - Several forms are accepted exactly when each is, they name one factory, and no two share a date.
@@ -189,17 +190,20 @@ Proved of weighing one visit, for the inspector's findings:
 
 Proved of following an issue:
 - It opens and is resolved exactly as "Following a violation" says. Its progress, carried ratings,
-  action and due date are as given there.
-- An established violation stays open until one later visit finds no sign of it and rechecks it. A
-  visit with only management's records, or with no evidence, never does.
+  action and due date are as given there. That the factory's findings never get the inspector's
+  carried rating in place of its own is only tested.
+- An established violation stays open until one later visit finds no sign of it and meets that
+  section's three conditions, which needn't mean asking the workers who reported it. A visit with
+  only management's records, or with no evidence, never resolves it.
 - An open issue that the latest form leaves out is still among the findings.
-- While an issue is open, neither report's overall rating is better than a rating that it gave that
-  issue at a visit that established it since it opened. The inspector's is exactly the worst of the
-  latest visit's ratings and the carried ones.
+- While an issue is open, a report's overall rating is at least as bad as each rating that its
+  reader was given at the visits that have established the issue since it opened.
+- The inspector's overall rating is exactly the worst of the latest visit's ratings and the carried
+  ones.
 - Adding management's records of compliance, at any visits, changes no progress, action or due date,
-  nor the visits that a rating is carried from, nor the inspector's ratings there. Nor does who said
-  what change a progress, an action or a due date, if the same workers answered and each status is
-  the same.
+  and none of the inspector's ratings, carried or not.
+- Changing what workers said changes no progress, action or due date, as long as the same workers
+  answered and each visit's status stays the same.
 
 Proved of the factory's version:
 - Each issue has the inspector's status, progress, action and due date, and none is left out.
@@ -208,7 +212,8 @@ Proved of the factory's version:
 - Every scope and rating, and the overall rating, is true of the inspector's findings. A carried
   rating is true of the worst that the inspector has given the issue since it opened.
 - Swapping two workers' answers to a question changes nothing in that visit's finding, unless it
-  changes the rows.
+  changes the rows of counts. The status can still show that a worker spoke: see "What the factory
+  sees".
 - A total counts the workers who answered that question. A department's row counts just those in
   that department, and the pooled row those in all the departments that have no row.
 
@@ -224,11 +229,12 @@ Only tested:
 - Parsing the JSON, which names and actions are blank, which names match or are alike, the refusals'
   wording and the exit codes.
 - Which departments are pooled, and that counts are shown when they may be. The factory's whole
-  report is compared with a plain model. That the counts and the choice of rows give away nobody's
-  answer is tried for nine workers, on one question, and leaves out what the finding itself shows.
+  report is compared with a plain model.
+- That the counts and the choice of rows give away nobody's answer. This is tried for nine workers
+  on one question, and doesn't cover what the status or the scope shows.
 - That the factory's overall rating begins with "at least" only when it has to.
-- That a swap of answers in any visit's form changes nothing in the factory's whole report but by
-  that visit's rows. The proofs are of one issue's evidence, its finding and its progress.
+- That swapping two workers' answers at any visit leaves the factory's whole report as it was,
+  carried ratings included, unless it changes that visit's rows.
 - That management's records of compliance leave the factory's carried rating as it was.
 - What is overdue, the count of open issues, the `Missing:` line, and the order and wording of
   unlisted issues. Both reports on several visits are compared with a plain model.
