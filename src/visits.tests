@@ -468,3 +468,83 @@ test "the factory carries 'at least medium' past 'medium', since it may stand fo
     "Carried rating: at least medium",
   ]
 }
+
+fn with_remedy(take entered: Form, id: Str, remedy: Remedy) -> Form {
+  edit question = entered.questions.first_where(listed => listed.id == id) else panic("not listed")
+  question.remedy = remedy
+  entered
+}
+
+// January orders the east door unlocked. February finds it open, but another one locked.
+fn two_doors(second_action: Str) -> List<Form> {
+  later = visit_on(2, 4, exits_seen(:compliance, "Cutting") + exits_seen(:violation, "Sewing"))
+  [
+    with_remedy(Form.parse(example), "exits", Remedy { action: "Unlock the east door.", days: 1 }),
+    with_remedy(later, "exits", Remedy { action: second_action, days: 1 }),
+  ]
+}
+
+test "a later visit's action is printed after the first, and each is overdue by itself" {
+  report = each_report(two_doors("Unchain the north door."))
+  expect report.contains("Open issues: 2 (1 overdue)\n")
+  expect lines_on(report, "exits")[1..] == [
+    "Progress: continuing, open since 2027-01-05",
+    "Action: Unlock the east door.",
+    "Due: 2027-01-06, overdue",
+    "Action: Unchain the north door.",
+    "Due: 2027-02-05",
+  ]
+}
+
+test "an unlisted issue keeps all its actions, and counts as overdue once" {
+  unlisting = Form { ..visit_on(3, 1, []), questions: [] }
+  report = each_report(two_doors("Unchain the north door.") + [unlisting])
+  expect report.contains("Open issues: 2 (1 overdue)\n")
+  expect lines_on(report, "exits").last_items(4) == [
+    "Action: Unlock the east door.",
+    "Due: 2027-01-06, overdue",
+    "Action: Unchain the north door.",
+    "Due: 2027-02-05, overdue",
+  ]
+}
+
+test "a later action that names an interviewee stops the factory's version" {
+  expect for_factory(two_doors("Repay W01.")) fails NamesInterviewee { worker: "W01", .. }
+  expect for_inspector(two_doors("Repay W01.")).contains("  Action: Repay W01.\n")
+}
+
+// January allows 180 days on overtime, and February has this remedy for it.
+fn overtime_twice(remedy: Remedy, evidence: List<Entry>) -> List<Form> {
+  first = Remedy { action: "Make overtime voluntary.", days: 180 }
+  [
+    with_remedy(Form.parse(example), "overtime", first),
+    with_remedy(visit_on(2, 4, evidence), "overtime", remedy),
+  ]
+}
+
+test "actions that print the same appear once, with their earliest date" {
+  action = each("Make overtime voluntary.", " Make  overtime\nvoluntary. ")
+  (days, due) = each((0, "2027-02-04"), (365, "2027-07-04"))
+  report = each_report(overtime_twice(Remedy { action, days }, january().evidence))
+  expect lines_on(report, "overtime")[2..] == ["Action: Make overtime voluntary.", "Due: {due}"]
+}
+
+test "actions are in the order first given, and any one of them makes the issue overdue" {
+  forms = overtime_twice(Remedy { action: "Post the rota.", days: 0 }, january().evidence)
+  report = each_report(forms + [visit_on(3, 1, [])])
+  expect report.contains("Open issues: 2 (1 overdue)\n")
+  expect lines_on(report, "overtime")[3..] == [
+    "Action: Make overtime voluntary.",
+    "Due: 2027-07-04",
+    "Action: Post the rota.",
+    "Due: 2027-02-04, overdue",
+  ]
+}
+
+test "a visit that only suspects an open issue orders nothing, then or later" {
+  rota = Remedy { action: "Post the rota.", days: 0 }
+  forms = overtime_twice(rota, answers("overtime", :violation, ["W01"]))
+  report = each_report(if each(true, false) { forms + [visit_on(3, 1, [])] } else { forms })
+  expect lines_on(report, "overtime")[3..]
+    == ["Action: Make overtime voluntary.", "Due: 2027-07-04"]
+}
