@@ -13,10 +13,18 @@ import ./report_model {
 }
 
 type Days = Int where 0 <= it <= 3
+type Task = Int where 0 <= it < 3
+
+// There are few tasks, so visits often order the same one, and may space it differently.
+data Demand { task: Task, is_respaced: Bool, days: Days }
+
+fn Demand.remedy(self) -> Remedy {
+  Remedy { action: if @is_respaced { " Mend\n {@task}." } else { "Mend {@task}." }, days: @days }
+}
 
 // Drawn evidence would seldom resolve anything, so it may all be turned to compliance.
 type Outcome = as_drawn | clean | clean_and_inspected
-data Round { topic: Topic, outcome: Outcome, remedy: Days? }
+data Round { topic: Topic, outcome: Outcome, remedy: Demand? }
 
 // There are two questions, which a visit may leave out or list in either order.
 data Visit { rounds: [Round?; 2], is_reversed: Bool, rules: Rules, minimum: Minimum }
@@ -51,7 +59,7 @@ fn Visit.form(self, n: Int) -> Form {
   questions = @listed().map(q => form.Question {
     ..whole.questions[q],
     text: "Safe at visit {n}?",
-    remedy: @round(q).remedy.map(days => Remedy { action: "Mend {n}.", days }),
+    remedy: @round(q).remedy.map(demand => demand.remedy()),
   })
 
   Form { ..whole, date: date_of(n), questions }
@@ -157,6 +165,18 @@ const scale: List<Text> = ["low", "at least low", "medium", "at least medium", "
 
 fn rank(rating: Text) -> Int { scale.find(rating) else panic("the issue was established") }
 
+// Returns the day that each outstanding task is due, in the order that they were first given.
+fn model_deadlines(visits: [Visit], q: Int) -> Map<Int, Int> {
+  var deadlines = Map<Int, Int>()
+  for n in open_after(visits, q) {
+    Demand { task, days, .. } = visits[n].round(q).remedy else continue
+    if deadlines.get(task) is some(due) and due <= n + days { continue }
+    deadlines[task] = n + days
+  }
+
+  deadlines
+}
+
 // Returns the lines that follow the issue's rating.
 fn model_follow_up(visits: [Visit], q: Int, is_factory: Bool) -> List<Text> {
   latest = visits.size - 1
@@ -174,10 +194,9 @@ fn model_follow_up(visits: [Visit], q: Int, is_factory: Bool) -> List<Text> {
     lines.push("  Carried rating: {worst}")
   }
 
-  for n in open {
-    days = visits[n].round(q).remedy else continue
-    overdue = if n + days < latest { ", overdue" } else { "" }
-    return lines + ["  Action: Mend {n}.", "  Due: {date_of(n + days)}{overdue}"]
+  for task, due in model_deadlines(visits, q) {
+    overdue = if due < latest { ", overdue" } else { "" }
+    lines += ["  Action: Mend {task}.", "  Due: {date_of(due)}{overdue}"]
   }
 
   lines
@@ -228,9 +247,8 @@ fn model_lines(visits: [Visit], is_factory: Bool) -> List<Text> {
   ]
   if visits.size > 1 {
     open = [0, 1].count(q => not open_after(visits, q).is_empty())
-    summary.push(
-      "Open issues: {open} ({sections.count(line => line.ends_with("overdue"))} overdue)"
-    )
+    overdue = [0, 1].count(q => model_deadlines(visits, q).any((_, due) => due < visits.size - 1))
+    summary.push("Open issues: {open} ({overdue} overdue)")
   }
 
   summary + sections

@@ -548,3 +548,44 @@ test "a visit that only suspects an open issue orders nothing, then or later" {
   expect lines_on(report, "overtime")[3..]
     == ["Action: Make overtime voluntary.", "Due: 2027-07-04"]
 }
+
+// A visit finds the exit in Cutting locked or open, hears of it, doesn't look, or doesn't list it.
+type Exit = locked | open | rumored | unseen | unlisted
+type Door = east | north
+type Grace = Int where 0 <= it <= 5
+data Call { exit: Exit, door: Door, days: Grace }
+type Calls = List<Call> where 2 <= it.size <= 6
+
+fn Call.form(self, day: time.Day) -> Form {
+  evidence = match @exit {
+    :locked => exits_seen(:violation, "Cutting")
+    :open => exits_seen(:compliance, "Cutting")
+    :rumored => answers("exits", :violation, ["W01"])
+    :unseen => []
+    :unlisted => return Form { ..visit_on(1, day, []), questions: [] }
+  }
+
+  with_remedy(visit_on(1, day, evidence), "exits", Remedy {
+    action: "Unlock {@door}.",
+    days: @days,
+  })
+}
+
+test "every order is in both reports until its issue is resolved, and is never put off" (
+  calls: Calls,
+  reader: Reader,
+) {
+  forms = List.filled_by(calls.size, n => calls[n].form(n + 1))
+  for n, call in calls {
+    if call.exit != :locked { continue }
+
+    deadline = time.Date { year: 2027, month: 1, day: n + 1 + call.days }
+    for latest in n..calls.size {
+      if calls[latest].exit == :open { break }
+
+      lines = lines_on(reader.report(forms[..=latest]), "exits")
+      at = lines.find("Action: Unlock {call.door}.") else panic("the order was lost")
+      expect lines[at + 1].trim_suffix(", overdue") <= "Due: {deadline}"
+    }
+  }
+}
