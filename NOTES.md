@@ -17,17 +17,19 @@
 4. The factory's version never names an interviewee of any visit.
 5. The factory's version never counts a group of workers smaller than the minimum, and no such
    count can be had by subtracting an issue's numbers from each other.
-6. The factory is told the inspector's status, progress, action and due date. Any scope or rating
+6. The factory is told the inspector's status, progress, actions and due dates. Any scope or rating
    that it's told is true of the inspector's finding, and a carried rating is true of the worst that
    the inspector has given the issue since it opened.
 7. Swapping two workers' answers to a question at any visit changes nothing in the factory's
    version, unless it changes that visit's own rows. Across visits, both have to have answered. With
    one form, it holds even if one of them gave no answer.
 8. An established violation stays in both reports until a visit resolves it. Adding management's
-   records of compliance never changes its progress, carried rating or due date.
+   records of compliance never changes its progress, carried rating or due dates.
 9. The factory's version gives no count from an earlier visit.
 10. While an issue is open, no later visit makes a report's overall rating better than a rating that
     this issue has had in that report since it opened.
+11. Every action ordered at a visit that establishes an issue is in both reports until it's
+    resolved, due no later than any such visit made it.
 
 ## Other rules
 - No document or observation of compliance lowers a finding, whatever backs it. The inspector sees
@@ -60,6 +62,9 @@
   English.
 - A line break in entered text is printed as a space, and other control characters as `�`.
 - An action is blank if it has only spaces, control characters and invisible ones.
+- Two actions print the same if they differ only in the spaces and line breaks between or around
+  their words, or in which control character is printed as `�`. Any other difference makes them two,
+  even a capital letter or a zero-width space.
 - A form is refused if one of its remedies would fall due after 9999-12-31, the last date there is.
 - A visit where an issue is only suspected adds nothing to what has to be rechecked.
 - `Missing:` comes straight after `Progress:`. It names each department once, in order of name, as

@@ -103,16 +103,20 @@ Both reports then have these lines after the issue's rating:
   established it since it opened, even if its severity was lowered later. That counts toward the
   overall rating. If it's established now, the line appears only if an earlier rating was worse. An
   issue that recurs carries nothing from before it was resolved.
-- An open issue's action and due date are set, even with one form, by the first visit since it
-  opened that establishes it and has a remedy. It's overdue if the latest visit is after that date.
+- An open issue has an `Action:` and a `Due:` line, even with one form, for each different action from
+  the visits that have established it since it opened, in the order first given. Actions that print
+  the same appear once, with the earliest of their dates. A date is overdue if the latest visit is
+  after it.
+- All of an issue's actions stay until it's resolved, even one that the factory has carried out.
 - Open issues that the latest form doesn't list come last, in the order that they opened, with their
   last id and wording and only these lines. `Issues:` doesn't count them.
-- With several forms, the summary ends with a line such as `Open issues: 2 (1 overdue)`.
+- With several forms, the summary ends with a line such as `Open issues: 2 (1 overdue)`. An issue
+  counts as overdue, once, if any of its dates is.
 
 Give every form since an issue opened, since the program remembers nothing between runs.
 
 ## What the factory sees
-It gets each question's status, a rating, and its progress, action and due date. It gets no
+It gets each question's status, a rating, and its progress, actions and due dates. It gets no
 evidence, notes or standards, and no count from an earlier visit.
 
 - It is told "widespread" exactly when, under `standard.widespread`, workers agree, or observations

@@ -1,6 +1,7 @@
 // What it means to count names once each. Only claims and proofs use this.
 
-spec fn without_repeats(names: [Text]) -> [Text] {
+// Each name keeps the place where it first appears.
+pub spec fn without_repeats(names: [Text]) -> [Text] {
   claim result.all_distinct(name => name)
   claim every name: Text { result.has(name) == names.has(name) }
 

@@ -1,6 +1,6 @@
 // What it means to follow an issue across visits. Only claims and proofs use this, and it shares
 // nothing with the code that follows one, apart from how a visit is weighed and names are matched.
-import ./counting { count_different }
+import ./counting { count_different, without_repeats }
 import ./disclosure { evidence_in }
 import ./evidence { Evidence, deniers, speakers }
 import ./factory_verdict { rank }
@@ -12,6 +12,7 @@ import ./reading { are_issues_of, is_valid, same_name }
 import ./recheck { Need }
 import ./remedy { Order }
 import ./verdict { Rating, StatedRating, Status, is_established }
+import ./wording { one_line }
 
 pub spec fn answering(items: [Evidence]) -> Int {
   count_different(speakers(items, :violation)) + count_different(deniers(items))
@@ -130,12 +131,26 @@ pub spec fn inspectors_ratings(
     )
 }
 
-// True if `order` is that of the first of these visits that has one, or else is `otherwise`.
-pub spec fn is_first_order(order: Order?, open: [Sighting], otherwise: Order?) -> Bool {
-  match open.find_where(seen => seen.issue.order is not none) {
-    some(at) => order == open[at].issue.order
-    none => order == otherwise
-  }
+// All that these visits ordered, and then the latest visit's order, if it gave one.
+pub spec fn orders_given(open: [Sighting], latest: Order?) -> [Order] {
+  (open.map(then => then.issue.order) + [latest]).filter_map(order => order)
+}
+
+spec fn print_alike(a: Order, b: Order) -> Bool { one_line(a.action) == one_line(b.action) }
+
+pub spec fn printed_actions(orders: [Order]) -> [Text] {
+  orders.map(order => one_line(order.action))
+}
+
+// True if `orders` has each action once, in the order first given, with the earliest of its dates.
+pub spec fn are_merged_from(orders: [Order], given: [Order]) -> Bool {
+  printed_actions(orders) == without_repeats(printed_actions(given))
+    and (every one in given {
+      any order in orders { print_alike(order, one) and order.due <= one.due }
+    })
+    and every order in orders {
+      any one in given { print_alike(order, one) and order.due == one.due }
+    }
 }
 
 // True if the forms are valid, name one factory, and each have a date of their own.

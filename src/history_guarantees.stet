@@ -246,7 +246,7 @@ pub proof fn alike_stay_open_alike(a: [Sighting], b: [Sighting]) {
   }
 }
 
-// Nor can they change its progress, its action or its due date.
+// Nor can they change its progress, its actions or their due dates.
 pub proof fn alike_stand_alike(
   a: [Sighting],
   a_now: Issue,
@@ -258,13 +258,13 @@ pub proof fn alike_stand_alike(
 
   claim if Case.of(a).standing(a_now, minimum) returns was
       and Case.of(b).standing(b_now, minimum) returns now {
-    was.progress == now.progress and was.order == now.order
+    was.progress == now.progress and was.orders == now.orders
   }
 
   claim if not open_after(a).is_empty()
       and Case.of(a).standing_if_unlisted() returns was
       and Case.of(b).standing_if_unlisted() returns now {
-    was.progress == now.progress and was.order == now.order
+    was.progress == now.progress and was.orders == now.orders
   }
 
   alike_stay_open_alike(a, b)

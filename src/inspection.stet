@@ -17,7 +17,7 @@ pub data Issue {
   severity: Severity,
   standard: Standard,
   evidence: List<Evidence>,
-  order: Order? = none,  // what this visit would order, were it the first to
+  order: Order? = none,  // what this visit orders, if it establishes the issue
 }
 
 pub fn Issue.verdict(self) -> Verdict {

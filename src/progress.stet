@@ -4,13 +4,13 @@ import ./evidence { Evidence }
 import ./factory_report { Finding }
 import ./factory_verdict { FactoryVerdict, are_true_of, is_true_of, overall, rank }
 import ./following {
-  establishes, is_carried, is_first_order, is_met, is_needed, is_needed_by_any, one_more_visit,
-  open_after, resolves, status_of,
+  establishes, is_carried, is_met, is_needed, is_needed_by_any, one_more_visit, open_after,
+  orders_given, resolves, status_of,
 }
 import ./form { GroupSize }
 import ./inspection { Issue }
 import ./recheck { Need, needs_of, unmet }
-import ./remedy { Order }
+import ./remedy { Order, merge_orders }
 import ./verdict { Rating, StatedRating, worst }
 
 // An issue as one visit found it. `position` is its place among that form's questions.
@@ -57,14 +57,14 @@ pub data Standing {
   progress: Progress? = none,
   missing: List<Need> = [],
   carried: CarriedRating? = none,
-  order: Order? = none,
+  orders: List<Order> = [],
 }
 
 // A standing as a report gives it. It has no place for evidence or counts.
 pub data FollowUp {
   progress: Progress? = none,
   carried: StatedRating? = none,
-  order: Order? = none,
+  orders: List<Order> = [],
 }
 
 pub fn FollowUp.is_open(self) -> Bool { @progress is some(found) and found != :resolved }
@@ -75,7 +75,7 @@ pub fn FollowUp.rating(self) -> StatedRating { @carried else :exactly(:no_findin
 // Just one of the two may carry a rating. `Standing.is_true_beside` covers that.
 pub spec fn FollowUp.is_true_of(self, found: FollowUp) -> Bool {
   @progress == found.progress
-    and @order == found.order
+    and @orders == found.orders
     and (if @carried is some(told) and found.carried is some(rating) {
       is_true_of(told, rating.lowest())
     })
@@ -93,13 +93,13 @@ pub spec fn Standing.is_true_beside(self, told: StatedRating, found: Rating) -> 
 
 pub fn Standing.for_inspector(self) -> FollowUp {
   carried = (@carried?.for_inspector).map(rating => StatedRating.exactly(rating))
-  FollowUp { progress: @progress, carried, order: @order }
+  FollowUp { progress: @progress, carried, orders: @orders }
 }
 
 pub fn Standing.for_factory(self) -> FollowUp {
   claim result.is_true_of(@for_inspector())
 
-  FollowUp { progress: @progress, carried: @carried?.for_factory, order: @order }
+  FollowUp { progress: @progress, carried: @carried?.for_factory, orders: @orders }
 }
 
 // What the earlier visits leave for the next one.
@@ -191,13 +191,15 @@ fn Case.carried(self, now: Ratings = unrated) -> CarriedRating? {
   }
 }
 
-// The first remedy stands, so that a later visit can't put the deadline off.
-fn Case.order(self) -> Order? {
-  @open.first_where(seen => seen.issue.order is not none)?.issue.order
+// Pass the latest visit's order if it establishes the issue.
+fn Case.orders(self, latest: Order? = none) -> List<Order> {
+  claim result == merge_orders(orders_given(@open, latest))
+
+  merge_orders((@open.map(seen => seen.issue.order) + [latest]).filter_map(order => order))
 }
 
 fn Case.not_rechecked(self, since: time.Date, take missing: List<Need>) -> Standing {
-  Standing { progress: :not_rechecked(since), missing, carried: @carried(), order: @order() }
+  Standing { progress: :not_rechecked(since), missing, carried: @carried(), orders: @orders() }
 }
 
 // True if each reader is given the worst rating that they were at these visits, just when that is
@@ -241,11 +243,11 @@ pub fn Case.standing(self, now: Issue, minimum: GroupSize) -> Standing {
   claim if Ratings.of(now, minimum) returns given { result.is_true_beside(given.told, given.found) }
 
   claim if found == :established {
-    is_first_order(result.order, @open, now.order)
+    result.orders == merge_orders(orders_given(@open, now.order))
   } else if stays_open {
-    is_first_order(result.order, @open, none)
+    result.orders == merge_orders(orders_given(@open, none))
   } else {
-    result.order is none
+    result.orders.is_empty()
   }
 
   claim every need: Need {
@@ -258,16 +260,21 @@ pub fn Case.standing(self, now: Issue, minimum: GroupSize) -> Standing {
   status = now.verdict().status
   since = @open.first()?.date else {
     if status != :established { return Standing {} }
-    return Standing { progress: if @was_resolved { :recurred } else { :new }, order: now.order }
+    progress: Progress = if @was_resolved { :recurred } else { :new }
+    return Standing { progress, orders: @orders(now.order) }
   }
 
   match status {
     :established => Standing {
       progress: :continuing(since),
       carried: @carried(Ratings.of(now, minimum)),
-      order: @order() else now.order,
+      orders: @orders(now.order),
     }
-    :suspected => Standing { progress: :signs_remain(since), carried: @carried(), order: @order() }
+    :suspected => Standing {
+      progress: :signs_remain(since),
+      carried: @carried(),
+      orders: @orders(),
+    }
     :unsupported => {
       missing = unmet(@needs, now.evidence)
       prove missing.is_empty() == every need in @needs { is_met(need, now.evidence) }
@@ -285,7 +292,7 @@ pub fn Case.standing_if_unlisted(self) -> Standing {
   claim if not @open.is_empty() {
     result.progress == :not_rechecked(@open[0].date)
       and is_carried_from(result.carried, @open, unrated)
-      and is_first_order(result.order, @open, none)
+      and result.orders == merge_orders(orders_given(@open, none))
   }
 
   claim is_no_better(result.carried, :exactly(:no_finding), :no_finding, @open)

@@ -83,7 +83,11 @@ test rating_carried {
   "Aa"   => none
 }
 
-fn day_due(visits: Str, remedies: List<Int>) -> Int? { follow(visits, remedies).order?.due.day }
+fn day_due(visits: Str, remedies: List<Int>) -> Int? {
+  orders = follow(visits, remedies).orders
+  expect orders.size <= 1  // Every visit has the same action.
+  orders.first()?.due.day
+}
 
 test day_due {
   "A", [1]         => 1

@@ -98,7 +98,7 @@ pub fn summary(
 
 pub fn open_issues_line(follow_ups: [FollowUp], date: time.Date) -> List<Piece> {
   open = follow_ups.count(found => found.is_open())
-  overdue = follow_ups.count(found => found.order is some(order) and order.is_overdue_on(date))
+  overdue = follow_ups.count(found => found.orders.any(order => order.is_overdue_on(date)))
   [
     :own(:open_issues),
     :number(open),
@@ -144,15 +144,18 @@ pub fn progress_line(follow_up: FollowUp) -> List<Piece> {
   issue_line(:progress, words)
 }
 
-// The carried rating, the action and the due date, as of the visit on `date`.
+// The carried rating, and each action with its due date, as of the visit on `date`.
 pub fn outstanding_lines(follow_up: FollowUp, date: time.Date) -> List<Piece> {
   var pieces = List<Piece>()
   if follow_up.carried is some(rating) { pieces += issue_line(:carried_rating, [:rating(rating)]) }
 
-  order = follow_up.order else return pieces
-  var due: List<Piece> = [:date(order.due)]
-  if order.is_overdue_on(date) { due.push(:own(:overdue)) }
-  pieces + issue_line(:action, [:entered(order.action)]) + issue_line(:due, due)
+  for order in follow_up.orders {
+    var due: List<Piece> = [:date(order.due)]
+    if order.is_overdue_on(date) { due.push(:own(:overdue)) }
+    pieces += issue_line(:action, [:entered(order.action)]) + issue_line(:due, due)
+  }
+
+  pieces
 }
 
 pub fn share(count: Headcount) -> List<Piece> {
