@@ -589,3 +589,42 @@ test "every order is in both reports until its issue is resolved, and is never p
     }
   }
 }
+
+// Two workers in Cutting and the boiler room's one report overtime. In February these deny it.
+fn overtime_denied_by(workers: [Str]) -> List<Form> {
+  [
+    visit_on(1, 5, answers("overtime", :violation, ["W09", "W10", "W15"])),
+    visit_on(2, 4, answers("overtime", :compliance, workers)),
+  ]
+}
+
+test "workers in a department that never had an issue can't resolve it" {
+  forms = overtime_denied_by(["W01", "W02", "W03"])
+  progress = "Progress: not rechecked, open since 2027-01-05"
+  expect lines_on(each_report(forms), "overtime").has(progress)
+  expect for_inspector(forms)
+    .contains("  Missing: an answer from Boiler room, Cutting\n  Carried rating: high\n")
+  expect lines_on(for_factory(forms), "overtime").has("Carried rating: at least medium")
+}
+
+test "an answer from each department resolves it, but only if there are enough in all" {
+  report = each_report(overtime_denied_by(["W01", "W09", "W15"]))
+  expect lines_on(report, "overtime").has("Progress: resolved")
+  expect report.contains("Overall rating: no finding\n")
+  expect lines_on(each_report(overtime_denied_by(["W09", "W15"])), "overtime")
+    .has("Progress: not rechecked, open since 2027-01-05")
+}
+
+test "a department's only worker has to be asked again, whatever she said" {
+  var kept_quiet = Form.parse(example)
+  for edit entry in kept_quiet.evidence {
+    if entry.source == :interview("W15") { entry.shows = :compliance }
+  }
+
+  later = visit_on(2, 4, answers("overtime", :compliance, ["W01", "W02", "W09"]))
+  forms = [each(Form.parse(example), kept_quiet), later]
+  expect lines_on(each_report(forms), "overtime")[1..]
+    == ["Progress: not rechecked, open since 2027-01-05", "Carried rating: high"]
+  expect for_inspector(forms).contains("  Missing: an answer from Boiler room\n")
+  expect for_factory(forms) == for_factory([kept_quiet, later])
+}
