@@ -51,6 +51,20 @@ pub proof fn records_alone_resolve_nothing(now: Issue, then: Sighting) {
   }
 }
 
+// Nobody's complaint is closed by asking only in other departments, however few work in hers.
+pub proof fn no_department_goes_unheard(now: Issue, open: [Sighting], at: Int, answer: Evidence) {
+  require 0 <= at < open.size, establishes(open[at])
+  require open[at].issue.evidence.has(answer), answer.source is :interview(_)
+
+  claim if resolves(now, open) {
+    any item in now.evidence {
+      item.source is :interview(_) and same_name(item.department, answer.department)
+    }
+  }
+
+  prove is_needed_by_any(:voice(answer.department), open)
+}
+
 // True if `then` established an issue that no visit has resolved since, the latest included.
 spec fn is_still_open(then: Sighting, sightings: [Sighting], latest: [Issue]) -> Bool {
   open = open_after(trail_of(then.issue.id, sightings))

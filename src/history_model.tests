@@ -97,7 +97,7 @@ fn lacks_answers(then: Visit, now: Visit, q: Int) -> Bool {
 }
 
 fn lacks_voice(then: Visit, now: Visit, q: Int, place: Int) -> Bool {
-  count(then.facts(q), [place]).asked >= then.minimum and count(now.facts(q), [place]).asked == 0
+  count(then.facts(q), [place]).asked > 0 and count(now.facts(q), [place]).asked == 0
 }
 
 fn rechecks(then: Visit, now: Visit, q: Int) -> Bool {
