@@ -30,6 +30,8 @@
     this issue has had in that report since it opened.
 11. Every action ordered at a visit that establishes an issue is in both reports until it's
     resolved, due no later than any such visit made it.
+12. An issue is never resolved without an answer from each department where anyone answered at a
+    visit that established it since it opened.
 
 ## Other rules
 - No document or observation of compliance lowers a finding, whatever backs it. The inspector sees

@@ -78,7 +78,8 @@ it since it opened, all these hold:
   or other document showing compliance now. Management's records won't do.
 - At least as many workers answer it now as that visit's `established.workers`, or as answered then,
   if fewer.
-- Someone answers it now from every department where at least that visit's minimum group answered.
+- Someone answers it now from every department where anyone answered then, however few they were and
+  whatever they said. They needn't be the same workers.
 
 If one of those departments has closed or been renamed, the later form has to list its old name, and
 have evidence from it. Otherwise the issue can't be resolved.

@@ -8,7 +8,8 @@
   },
   "departments": [
     {"name": "Sewing", "interviewees": ["W21", "W22", "W23"]},
-    {"name": "Cutting", "interviewees": ["W24"]}
+    {"name": "Cutting", "interviewees": ["W24"]},
+    {"name": "Boiler room", "interviewees": ["W25"]}
   ],
   "questions": [
     {"id": "overtime", "text": "Is overtime voluntary?", "severity": "serious"},
@@ -22,6 +23,7 @@
     {"question": "overtime", "source": {"interview": "W21"}, "shows": "compliance"},
     {"question": "overtime", "source": {"interview": "W22"}, "shows": "compliance"},
     {"question": "overtime", "source": {"interview": "W24"}, "shows": "compliance"},
+    {"question": "overtime", "source": {"interview": "W25"}, "shows": "compliance"},
     {"question": "exits", "source": "management_record", "department": "Cutting", "shows": "compliance", "note": "Daily door checklist."},
     {"question": "union", "source": {"interview": "W21"}, "shows": "violation"},
     {"question": "union", "source": {"interview": "W22"}, "shows": "violation"},

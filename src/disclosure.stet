@@ -51,7 +51,7 @@ fn combined(groups: [Group]) -> Headcount {
   }
 }
 
-pub spec fn evidence_in(items: [Evidence], department: Text) -> [Evidence] {
+spec fn evidence_in(items: [Evidence], department: Text) -> [Evidence] {
   items.filter(item => item.department == department)
 }
 
@@ -106,7 +106,7 @@ spec fn are_departments(groups: [Group], items: [Evidence]) -> Bool {
   }
 }
 
-pub proof fn same_items_same_count(count: Headcount, a: [Evidence], b: [Evidence]) {
+proof fn same_items_same_count(count: Headcount, a: [Evidence], b: [Evidence]) {
   require is_count_of(count, a)
   require (every item in a { b.has(item) }), every item in b { a.has(item) }
 

@@ -1,7 +1,6 @@
 // What it means to follow an issue across visits. Only claims and proofs use this, and it shares
 // nothing with the code that follows one, apart from how a visit is weighed and names are matched.
 import ./counting { count_different, without_repeats }
-import ./disclosure { evidence_in }
 import ./evidence { Evidence, deniers, speakers }
 import ./factory_verdict { rank }
 import ./form { Form }
@@ -19,7 +18,7 @@ pub spec fn answering(items: [Evidence]) -> Int {
 }
 
 // True if a visit that established the issue calls for this.
-pub spec fn is_needed(need: Need, then: Issue, minimum: Int) -> Bool {
+pub spec fn is_needed(need: Need, then: Issue) -> Bool {
   match need {
     :exhibit(department) => any item in then.evidence {
       item.department == department
@@ -27,7 +26,9 @@ pub spec fn is_needed(need: Need, then: Issue, minimum: Int) -> Bool {
         and item.shows == :violation
     }
     :answers(workers) => workers == min(then.standard.established.workers, answering(then.evidence))
-    :voice(department) => answering(evidence_in(then.evidence, department)) >= minimum
+    :voice(department) => any item in then.evidence {
+      item.department == department and item.source is :interview(_)
+    }
   }
 }
 
@@ -46,7 +47,7 @@ pub spec fn is_met(need: Need, now: [Evidence]) -> Bool {
 }
 
 pub spec fn is_needed_by_any(need: Need, open: [Sighting]) -> Bool {
-  any then in open { is_needed(need, then.issue, then.minimum) }
+  any then in open { is_needed(need, then.issue) }
 }
 
 pub spec fn status_of(issue: Issue) -> Status {

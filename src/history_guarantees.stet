@@ -1,6 +1,5 @@
 // Proofs of what can't close an issue, or change how it's followed.
 import ./counting { any_split_same_count }
-import ./disclosure { evidence_in }
 import ./evidence { Evidence, deniers, speakers }
 import ./factory_report { FactoryReport, Finding, covers }
 import ./factory_verdict { rank }
@@ -19,7 +18,7 @@ import ./verdict { StatedRating }
 
 spec fn rechecks(now: Issue, then: Sighting) -> Bool {
   (every item in now.evidence { item.shows == :compliance }) and every need: Need {
-    if is_needed(need, then.issue, then.minimum) { is_met(need, now.evidence) }
+    if is_needed(need, then.issue) { is_met(need, now.evidence) }
   }
 }
 
@@ -43,10 +42,10 @@ pub proof fn records_alone_resolve_nothing(now: Issue, then: Sighting) {
   claim not rechecks(now, then)
 
   spec workers = min(then.issue.standard.established.workers, answering(then.issue.evidence))
-  prove is_needed(:answers(workers), then.issue, then.minimum)
+  prove is_needed(:answers(workers), then.issue)
   prove every item in then.issue.evidence {
     if item.shows == :violation and item.source is not :interview(_) {
-      is_needed(:exhibit(item.department), then.issue, then.minimum)
+      is_needed(:exhibit(item.department), then.issue)
     }
   }
 }
@@ -201,20 +200,13 @@ pub proof fn clean_records_leave_it_alike(a: Issue, b: Issue) {
   repeats_and_clean_records_change_nothing(a.evidence, b.evidence, a.standard, a.severity)
 }
 
-proof fn alike_on_a_need(a: Issue, b: Issue, minimum: Int, need: Need) {
+proof fn alike_on_a_need(a: Issue, b: Issue, need: Need) {
   require are_alike(a, b)
 
-  claim is_needed(need, a, minimum) == is_needed(need, b, minimum)
+  claim is_needed(need, a) == is_needed(need, b)
   claim is_met(need, a.evidence) == is_met(need, b.evidence)
 
-  // As many workers answer overall, and in any one department.
   same_workers_same_count(a.evidence, b.evidence)
-  if need is :voice(department) {
-    same_workers_same_count(
-      evidence_in(a.evidence, department),
-      evidence_in(b.evidence, department),
-    )
-  }
 }
 
 spec fn are_alike_trails(a: [Sighting], b: [Sighting]) -> Bool {
@@ -235,11 +227,11 @@ proof fn alike_resolve_alike(a: [Sighting], a_now: Issue, b: [Sighting], b_now: 
       and is_met(need, a_now.evidence) == is_met(need, b_now.evidence)
   } by {
     // The later visits meet the same needs, and the earlier ones call for the same.
-    alike_on_a_need(a_now, b_now, 0, need)
+    alike_on_a_need(a_now, b_now, need)
     prove every at in 0..a.size {
-      is_needed(need, a[at].issue, a[at].minimum) == is_needed(need, b[at].issue, b[at].minimum)
+      is_needed(need, a[at].issue) == is_needed(need, b[at].issue)
     } by {
-      alike_on_a_need(a[at].issue, b[at].issue, a[at].minimum, need)
+      alike_on_a_need(a[at].issue, b[at].issue, need)
     }
   }
 }

@@ -140,7 +140,7 @@ pub fn Case.of(trail: [Sighting]) -> Case {
     match status {
       :established => {
         open.push(seen)
-        needs.extend(needs_of(seen.issue, seen.minimum))
+        needs.extend(needs_of(seen.issue))
       }
       :suspected => {}
       :unsupported => if not open.is_empty() and are_met(needs, seen.issue.evidence) {

@@ -1,8 +1,6 @@
 // What a later visit has to cover before it can resolve an issue.
-import ./disclosure { evidence_in, same_items_same_count }
 import ./evidence { Evidence, by_department, count_workers }
 import ./following { is_met, is_needed }
-import ./form { GroupSize }
 import ./inspection { Issue }
 import ./names { NameKey }
 
@@ -13,18 +11,18 @@ pub type Need =
 
 // This must go by who was asked, and never by what they said. The factory is told whether these
 // were met, so a need to return to where a worker complained would give that worker away.
-pub fn needs_of(then: Issue, minimum: GroupSize) -> List<Need> {
-  claim every need: Need { result.has(need) == is_needed(need, then, minimum) }
+pub fn needs_of(then: Issue) -> List<Need> {
+  claim every need: Need { result.has(need) == is_needed(need, then) }
 
   answered = count_workers(then.evidence).asked()
   var needs: List<Need> = [:answers(min(then.standard.established.workers, answered))]
   departments = by_department(then.evidence)
   for department, there in departments {
-    invariant every need in needs { is_needed(need, then, minimum) }
+    invariant every need in needs { is_needed(need, then) }
     invariant needs.has(:answers(min(then.standard.established.workers, answered)))
     invariant every done, _ in departments {
       _rest.has(done) or every need in [Need.exhibit(done), :voice(done)] {
-        if is_needed(need, then, minimum) { needs.has(need) }
+        if is_needed(need, then) { needs.has(need) }
       }
     }
 
@@ -32,15 +30,7 @@ pub fn needs_of(then: Issue, minimum: GroupSize) -> List<Need> {
       needs.push(:exhibit(department))
     }
 
-    workers = count_workers(there)
-    proof same_items_same_count(workers, there, evidence_in(then.evidence, department))
-    if workers.asked() >= minimum { needs.push(:voice(department)) }
-  }
-
-  prove every department: Text {
-    if is_needed(:voice(department), then, minimum) { departments.has(department) }
-  } by {
-    prove if not departments.has(department) { evidence_in(then.evidence, department).is_empty() }
+    if there.any(item => item.source is :interview(_)) { needs.push(:voice(department)) }
   }
 
   needs

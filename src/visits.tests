@@ -117,7 +117,7 @@ test "management's records of compliance leave an issue open, with its rating" {
 
 fn all_put_right() -> Form {
   february(
-    exits_seen(:compliance, "Cutting") + answers("overtime", :compliance, ["W01", "W02", "W09"])
+    exits_seen(:compliance, "Cutting") + answers("overtime", :compliance, ["W01", "W09", "W15"])
   )
 }
 
@@ -132,13 +132,17 @@ test "the inspector alone is told what a recheck lacked" {
   exhibit = "an observation or other document showing compliance in Cutting"
   (id, evidence, missing) = each(
     ("exits", exits_seen(:compliance, "Sewing"), exhibit),
-    ("overtime", answers("overtime", :compliance, ["W01", "W02", "W03"]), "an answer from Cutting"),
+    ("overtime", answers("overtime", :compliance, ["W01", "W02", "W15"]), "an answer from Cutting"),
     (
       "overtime",
       answers("overtime", :compliance, ["W01", "W01", "W09"]),
-      "answers from at least 3 workers",
+      "answers from at least 3 workers; an answer from Boiler room",
     ),
-    ("overtime", [], "answers from at least 3 workers; an answer from Cutting, Sewing"),
+    (
+      "overtime",
+      [],
+      "answers from at least 3 workers; an answer from Boiler room, Cutting, Sewing",
+    ),
   )
   forms = [january(), february(evidence)]
   progress = "Progress: not rechecked, open since 2027-01-05"
@@ -219,7 +223,7 @@ test "an open issue stays in both reports when the latest form leaves it out" {
 
     [overtime] Is overtime voluntary?
       Progress: not rechecked, open since 2027-01-05
-      Missing: answers from at least 3 workers; an answer from Cutting, Sewing
+      Missing: answers from at least 3 workers; an answer from Boiler room, Cutting, Sewing
       Carried rating: high
       Action: Make overtime voluntary.
       Due: 2027-02-04
@@ -304,7 +308,7 @@ test "an issue that recurs carries nothing from before" {
   report = reader.report([
     Form.parse(example),
     short_visit(),
-    visit_on(3, 1, answers("overtime", :compliance, ["W01", "W02", "W09"])),
+    visit_on(3, 1, answers("overtime", :compliance, ["W01", "W09", "W15"])),
     visit_on(4, 1, three_report_overtime()),
   ])
   expect lines_on(report, "overtime") == ["Rating: {rating}", "Progress: recurred"]
@@ -345,7 +349,7 @@ fn titles(report: Str) -> List<Text> {
 
 test "unlisted issues come last, in the order that they opened, with their last id and wording" {
   var second = february(
-    answers("overtime", :compliance, ["W01", "W02", "W09"])
+    answers("overtime", :compliance, ["W01", "W09", "W15"])
       + answers("union", :violation, ["W01", "W02", "W03"])
       + answers("age", :violation, ["W01", "W02", "W03"])
   )
@@ -430,6 +434,10 @@ test "neither a carried rating nor a recheck shows whether a department's only w
   expect told == for_factory([kept_quiet, later])
 
   later.evidence = answers("overtime", :compliance, ["W05", "W06", "W07"])
+  expect for_factory([spoke, later]).contains("Progress: not rechecked")
+  expect for_factory([spoke, later]) == for_factory([kept_quiet, later])
+
+  later.evidence += answers("overtime", :compliance, ["W11"])
   expect lines_on(each_report([each(spoke, kept_quiet), later]), "overtime")
     .has("Progress: resolved")
 }
@@ -611,8 +619,11 @@ test "an answer from each department resolves it, but only if there are enough i
   report = each_report(overtime_denied_by(["W01", "W09", "W15"]))
   expect lines_on(report, "overtime").has("Progress: resolved")
   expect report.contains("Overall rating: no finding\n")
-  expect lines_on(each_report(overtime_denied_by(["W09", "W15"])), "overtime")
+
+  too_few = overtime_denied_by(["W09", "W15"])
+  expect lines_on(each_report(too_few), "overtime")
     .has("Progress: not rechecked, open since 2027-01-05")
+  expect for_inspector(too_few).contains("  Missing: answers from at least 3 workers\n")
 }
 
 test "a department's only worker has to be asked again, whatever she said" {
