@@ -639,3 +639,28 @@ test "a department's only worker has to be asked again, whatever she said" {
   expect for_inspector(forms).contains("  Missing: an answer from Boiler room\n")
   expect for_factory(forms) == for_factory([kept_quiet, later])
 }
+
+// After January's locked exit in Cutting, February's one sign is too little to establish it.
+fn exits_suspected(source: Source, department: Text, then_seen: List<Entry>) -> List<Form> {
+  var second = visit_on(2, 4, [Entry { question: "exits", source, department, shows: :violation }])
+  second.questions[1].standard = none
+  [Form.parse(example), second, visit_on(3, 1, then_seen)]
+}
+
+test "a violation that was seen or documented has to be rechecked, even if only suspected" {
+  source = each(Source.observation, :management_record, :other_document)
+  cutting = exits_seen(:compliance, "Cutting")
+  forms = exits_suspected(source, "Sewing", cutting)
+  expect lines_on(each_report(forms), "exits")[1..]
+    == ["Progress: not rechecked, open since 2027-01-05", "Carried rating: critical"]
+  expect for_inspector(forms)
+    .contains("  Missing: an observation or other document showing compliance in Sewing\n")
+
+  both = exits_suspected(source, "Sewing", cutting + exits_seen(:compliance, "Sewing"))
+  expect lines_on(each_report(both), "exits").has("Progress: resolved")
+}
+
+test "an interview at a visit that only suspects the issue adds nothing to recheck" {
+  forms = exits_suspected(:interview("W01"), "Sewing", exits_seen(:compliance, "Cutting"))
+  expect lines_on(each_report(forms), "exits").has("Progress: resolved")
+}
