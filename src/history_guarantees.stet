@@ -34,6 +34,31 @@ pub proof fn a_violation_stays_until_rechecked(trail: [Sighting], at: Int) {
   }
 }
 
+spec fn clears(now: Issue, department: Text) -> Bool {
+  any item in now.evidence {
+    item.source is :observation | :other_document
+      and item.shows == :compliance
+      and same_name(item.department, department)
+  }
+}
+
+// Once an issue is open, a violation that's observed or documented keeps it so until somebody finds
+// compliance in that department, whatever the standard made of it.
+pub proof fn what_was_seen_stays_until_cleared(trail: [Sighting], at: Int, sign: Evidence) {
+  require 0 <= at < trail.size, establishes(trail[at]) or not open_after(trail[..at]).is_empty()
+  require trail[at].issue.evidence.has(sign)
+  require sign.source is not :interview(_), sign.shows == :violation
+  require every later in at + 1..trail.size { not clears(trail[later].issue, sign.department) }
+
+  claim not open_after(trail).is_empty()
+  claim is_needed_by_any(:exhibit(sign.department), open_after(trail))
+
+  if at < trail.size - 1 {
+    prove trail[..trail.size - 1][..at] == trail[..at]
+    what_was_seen_stays_until_cleared(trail[..trail.size - 1], at, sign)
+  }
+}
+
 // A factory can't close an issue with its own papers, nor an inspector by not looking.
 pub proof fn records_alone_resolve_nothing(now: Issue, then: Sighting) {
   require establishes(then)

@@ -100,19 +100,19 @@ fn lacks_voice(then: Visit, now: Visit, q: Int, place: Int) -> Bool {
   count(then.facts(q), [place]).asked > 0 and count(now.facts(q), [place]).asked == 0
 }
 
-fn rechecks(then: Visit, now: Visit, q: Int) -> Bool {
-  not lacks_answers(then, now, q)
-    and everywhere.all(
-      place => not lacks_exhibit(then, now, q, place) and not lacks_voice(then, now, q, place)
-    )
-}
+// `since` is all the visits from the one that opened the issue.
+fn rechecks(since: [Visit], now: Visit, q: Int) -> Bool { model_missing(since, now, q).is_empty() }
 
 // Returns the numbers of the visits that have established the issue since it opened.
 fn open_after(visits: [Visit], q: Int) -> List<Int> {
   now = visits.last() else return []
   before = open_after(visits[..visits.size - 1], q)
   if now.status(q) == "established" { return before + [visits.size - 1] }
-  if now.status(q) == "unsupported" and before.all(n => rechecks(visits[n], now, q)) { return [] }
+
+  opened = before.first() else return []
+  if now.status(q) == "unsupported" and rechecks(visits[opened..visits.size - 1], now, q) {
+    return []
+  }
 
   before
 }
@@ -136,8 +136,9 @@ fn model_progress(visits: [Visit], q: Int) -> Text? {
   "{words}, open since {date_of(opened)}"
 }
 
-fn model_missing(open: [Visit], now: Visit, q: Int) -> Text {
-  unseen = everywhere.filter(place => open.any(then => lacks_exhibit(then, now, q, place)))
+fn model_missing(since: [Visit], now: Visit, q: Int) -> Text {
+  open = since.filter(then => then.status(q) == "established")
+  unseen = everywhere.filter(place => since.any(then => lacks_exhibit(then, now, q, place)))
   unheard = everywhere.filter(place => open.any(then => lacks_voice(then, now, q, place)))
   wanted = open
     .filter(then => lacks_answers(then, now, q))
@@ -185,7 +186,7 @@ fn model_follow_up(visits: [Visit], q: Int, is_factory: Bool) -> List<Text> {
   if visits.size > 1 and model_progress(visits, q) is some(progress) {
     lines.push("  Progress: {progress}")
     if progress.starts_with("not rechecked") and not is_factory {
-      lines.push("  Missing: {model_missing(open.map(n => visits[n]), visits[latest], q)}")
+      lines.push("  Missing: {model_missing(visits[open[0]..latest], visits[latest], q)}")
     }
   }
 
