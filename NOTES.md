@@ -30,7 +30,9 @@
     this issue has had in that report since it opened.
 11. Every action ordered at a visit that establishes an issue is in both reports until it's
     resolved, due no later than any such visit made it.
-12. An issue is never resolved without an answer from each department where anyone answered at a
+12. An issue is never resolved while a department where it was observed or documented since it
+    opened hasn't been rechecked.
+13. An issue is never resolved without an answer from each department where anyone answered at a
     visit that established it since it opened.
 
 ## Other rules
@@ -68,7 +70,8 @@
   their words, or in which control character is printed as `�`. Any other difference makes them two,
   even a capital letter or a zero-width space.
 - A form is refused if one of its remedies would fall due after 9999-12-31, the last date there is.
-- A visit where an issue is only suspected adds nothing to what has to be rechecked.
+- What was observed or documented before an issue opened, when it was only suspected, needn't be
+  rechecked.
 - `Missing:` comes straight after `Progress:`. It names each department once, in order of name, as
   an earlier visit spelled it.
 - If two forms clash, the refusal names the one that was given later. A form's factory is compared

@@ -71,15 +71,17 @@ file. Factories, question ids and departments match across visits as names do wi
 aren't matched across visits.
 
 Each visit is weighed by itself. An issue opens at a visit that establishes it, and stays open until
-one resolves it. A visit resolves it if it's unsupported there and, for each visit that established
-it since it opened, all these hold:
+one resolves it. A visit resolves it if it's unsupported there, and all these hold:
 
-- Every department where an observation or any document showed the violation then has an observation
-  or other document showing compliance now. Management's records won't do.
-- At least as many workers answer it now as that visit's `established.workers`, or as answered then,
-  if fewer.
-- Someone answers it now from every department where anyone answered then, however few they were and
-  whatever they said. They needn't be the same workers.
+- Every department where an observation or any document has shown the violation since it opened, even
+  at a visit where it was only suspected, has an observation or other document showing compliance
+  now. Management's records won't do.
+- For each visit that established it since it opened, at least as many workers answer it now as that
+  visit's `established.workers`, or as answered then, if fewer.
+- Someone answers it now from every department where anyone answered at one of those visits, however
+  few they were and whatever they said. They needn't be the same workers.
+
+Interviews at a visit where it was only suspected add nothing to recheck.
 
 If one of those departments has closed or been renamed, the later form has to list its old name, and
 have evidence from it. Otherwise the issue can't be resolved.

@@ -17,8 +17,10 @@ pub spec fn answering(items: [Evidence]) -> Int {
   count_different(speakers(items, :violation)) + count_different(deniers(items))
 }
 
-// True if a visit that established the issue calls for this.
+// True if a visit since the issue opened calls for this.
 pub spec fn is_needed(need: Need, then: Issue) -> Bool {
+  if need is not :exhibit(_) and status_of(then) != :established { return false }
+
   match need {
     :exhibit(department) => any item in then.evidence {
       item.department == department
@@ -84,13 +86,19 @@ pub spec fn trail_of(id: Text, sightings: [Sighting]) -> [Sighting] {
   sightings.filter(seen => same_name(seen.issue.id, id))
 }
 
-// The visits that have established the issue since it opened, or none if it isn't open.
+// True if this visit opens the issue, or finds a sign of it while it's open.
+pub spec fn holds_open(seen: Sighting, before: [Sighting]) -> Bool {
+  establishes(seen) or (status_of(seen.issue) == :suspected and not before.is_empty())
+}
+
+// The visits that have found a sign of the issue since it opened, or none if it isn't open.
 pub spec fn open_after(trail: [Sighting]) -> [Sighting] {
-  claim every seen in result { trail.has(seen) and establishes(seen) }
+  claim every seen in result { trail.has(seen) }
+  claim result.is_empty() or establishes(result[0])
 
   last = trail.last() else return []
   before = open_after(trail[..trail.size - 1])
-  if establishes(last) {
+  if holds_open(last, before) {
     before + [last]
   } else if resolves(last.issue, before) {
     []
@@ -104,7 +112,7 @@ pub proof fn one_more_visit(trail: [Sighting], at: Int) {
 
   spec before = open_after(trail[..at])
   claim open_after(trail[..at + 1])
-    == if establishes(trail[at]) {
+    == if holds_open(trail[at], before) {
       before + [trail[at]]
     } else if resolves(trail[at].issue, before) {
       []
@@ -134,7 +142,8 @@ pub spec fn inspectors_ratings(
 
 // All that these visits ordered, and then the latest visit's order, if it gave one.
 pub spec fn orders_given(open: [Sighting], latest: Order?) -> [Order] {
-  (open.map(then => then.issue.order) + [latest]).filter_map(order => order)
+  earlier = open.map(then => if establishes(then) { then.issue.order } else { none })
+  (earlier + [latest]).filter_map(order => order)
 }
 
 spec fn print_alike(a: Order, b: Order) -> Bool { one_line(a.action) == one_line(b.action) }

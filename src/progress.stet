@@ -104,12 +104,13 @@ pub fn Standing.for_factory(self) -> FollowUp {
 
 // What the earlier visits leave for the next one.
 pub type Case {
-  // The visits that have established the issue since it opened. It's open if there are any.
+  // The visit that opened the issue, and each since that has established or suspected it. It's open
+  // if there are any.
   pub readonly open: List<Sighting>,
   needs: List<Need>,  // all that those visits call for
   was_resolved: Bool,
 }
-  claim every seen in @open { establishes(seen) }
+  claim @open.is_empty() or establishes(@open[0])
   claim every need: Need { @needs.has(need) == is_needed_by_any(need, @open) }
 
 fn are_met(needs: Set<Need>, now: [Evidence]) -> Bool {
@@ -137,13 +138,14 @@ pub fn Case.of(trail: [Sighting]) -> Case {
         and every need in needs { is_met(need, seen.issue.evidence) })
     status = seen.issue.verdict().status
     prove status == status_of(seen.issue)
+    if open.is_empty() and status != :established { continue }
+
     match status {
-      :established => {
+      :established | :suspected => {
         open.push(seen)
         needs.extend(needs_of(seen.issue))
       }
-      :suspected => {}
-      :unsupported => if not open.is_empty() and are_met(needs, seen.issue.evidence) {
+      :unsupported => if are_met(needs, seen.issue.evidence) {
         open = []
         needs = Set()
         was_resolved = true
@@ -169,8 +171,8 @@ pub spec fn is_no_better(
   }
 }
 
-// Pass the latest ratings if the issue is established again. Any others are milder than all that an
-// open issue has had.
+// Pass the latest ratings if the issue is established again. Any others are milder than those that
+// it opened with.
 fn Case.carried(self, now: Ratings = unrated) -> CarriedRating? {
   proved require is_true_of(now.told, now.found)
 
@@ -195,7 +197,8 @@ fn Case.carried(self, now: Ratings = unrated) -> CarriedRating? {
 fn Case.orders(self, latest: Order? = none) -> List<Order> {
   claim result == merge_orders(orders_given(@open, latest))
 
-  merge_orders((@open.map(seen => seen.issue.order) + [latest]).filter_map(order => order))
+  earlier = @open.map(seen => if seen.issue.is_established() { seen.issue.order } else { none })
+  merge_orders((earlier + [latest]).filter_map(order => order))
 }
 
 fn Case.not_rechecked(self, since: time.Date, take missing: List<Need>) -> Standing {

@@ -4,7 +4,8 @@ import ./samples { exhibit, interviews, reports, usual }
 fn day(n: Int) -> time.Date { time.Date { year: 2027, month: 1, day: n } }
 
 // A visit is a letter: A or B establishes the issue, by workers in Sewing or by exhibits in
-// Cutting, and a or b rechecks that. x rechecks both, ? has a sign, and - has no evidence.
+// Cutting, and a or b rechecks that. x rechecks both, ? has a worker's word of it, ! has just an
+// observation of it in Cutting, and - has no evidence.
 fn evidence_for(letter: Char) -> List<Evidence> {
   match letter {
     'A' => interviews(5, 0)
@@ -16,6 +17,7 @@ fn evidence_for(letter: Char) -> List<Evidence> {
     'b' => [exhibit(:observation, :compliance, "Cutting")]
     'x' => evidence_for('a') + evidence_for('b')
     '?' => evidence_for('x') + [reports("W1")]
+    '!' => [exhibit(:observation, :violation, "Cutting")]
     else => []
   }
 }
@@ -64,6 +66,11 @@ test progress_after {
 test "one visit has to recheck every visit that established the issue since it opened" {
   expect progress_after(each("ABa", "ABb", "ABab", "ABba")) == :not_rechecked(day(1))
   expect progress_after(each("ABx", "AaBb", "BbAa")) == :resolved
+}
+
+test "what was seen has to be rechecked just if the issue was open then, and has been since" {
+  expect progress_after(each("A!a", "A!Aa", "A!ba")) == :not_rechecked(day(1))
+  expect progress_after(each("A!x", "!Aa", "Aa!Aa", "A!xAa")) == :resolved
 }
 
 fn rating_carried(visits: Str) -> Rating? { follow(visits).carried?.for_inspector }

@@ -9,17 +9,20 @@ pub type Need =
   | answers(workers: Int)      // at least this many workers answer
   | voice(department: Text)    // someone who works there answers
 
+// Interviews call for a recheck only at a visit that established the issue.
+//
 // This must go by who was asked, and never by what they said. The factory is told whether these
 // were met, so a need to return to where a worker complained would give that worker away.
 pub fn needs_of(then: Issue) -> List<Need> {
   claim every need: Need { result.has(need) == is_needed(need, then) }
 
-  answered = count_workers(then.evidence).asked()
-  var needs: List<Need> = [:answers(min(then.standard.established.workers, answered))]
+  is_established = then.is_established()
+  workers = min(then.standard.established.workers, count_workers(then.evidence).asked())
+  var needs: List<Need> = if is_established { [:answers(workers)] } else { [] }
   departments = by_department(then.evidence)
   for department, there in departments {
     invariant every need in needs { is_needed(need, then) }
-    invariant needs.has(:answers(min(then.standard.established.workers, answered)))
+    invariant if is_established { needs.has(:answers(workers)) }
     invariant every done, _ in departments {
       _rest.has(done) or every need in [Need.exhibit(done), :voice(done)] {
         if is_needed(need, then) { needs.has(need) }
@@ -30,7 +33,9 @@ pub fn needs_of(then: Issue) -> List<Need> {
       needs.push(:exhibit(department))
     }
 
-    if there.any(item => item.source is :interview(_)) { needs.push(:voice(department)) }
+    if is_established and there.any(item => item.source is :interview(_)) {
+      needs.push(:voice(department))
+    }
   }
 
   needs

@@ -1,9 +1,12 @@
 import ./evidence { Source }
 import ./samples { denies, exhibit, interviews, reports, usual }
+import ./verdict { SourceKinds }
 
-// The standard needs three workers.
-fn lacking(then: [Evidence], now: [Evidence]) -> List<Need> {
-  issue = Issue { id: "pay", question: "", severity: :serious, standard: usual, evidence: then }
+// The standard asks for three workers, but by default any one sign establishes the issue.
+fn lacking(then: [Evidence], now: [Evidence], source_kinds: SourceKinds = 1) -> List<Need> {
+  var standard = usual
+  standard.established.source_kinds = source_kinds
+  issue = Issue { id: "pay", question: "", severity: :serious, standard, evidence: then }
   unmet(needs_of(issue), now)
 }
 
@@ -20,7 +23,7 @@ test "neither management's records nor workers' word can stand in for that" {
 }
 
 test "where only compliance was seen, nobody has to look again" {
-  expect lacking([exhibit(:observation, :compliance)], []) == []
+  expect lacking([exhibit(:observation, :compliance), reports("W1")], [denies("W1")]) == []
 }
 
 test "as many workers have to answer as the standard needs, or as answered before" {
@@ -41,6 +44,12 @@ test "someone has to answer wherever anyone did, whatever they said" {
   reporting = each(0..=3)
   small = each(interviews(1, 0, "Boiler"), interviews(0, 1, "Boiler"))
   large = interviews(reporting, 4 - reporting, "Cutting")
-  expect lacking(small + large, interviews(0, 3)) == [:voice("Boiler"), :voice("Cutting")]
-  expect lacking(small + large, interviews(0, 2, "Boiler") + [denies("W1", "cutting")]) == []
+  then = small + large + [reports("W1")]
+  expect lacking(then, interviews(0, 3)) == [:voice("Boiler"), :voice("Cutting")]
+  expect lacking(then, [denies("W1"), denies("W2", "Boiler"), denies("W3", "cutting")]) == []
+}
+
+test "a visit that only suspects the issue calls for a look, and for no answers" {
+  then = [reports("W1", "Boiler"), exhibit(:observation, :violation)]
+  expect lacking(then, [], source_kinds: 3) == [:exhibit("Sewing")]
 }
