@@ -359,3 +359,22 @@ test "while an issue is open, no report is better overall than a rating that it 
     }
   }
 }
+
+test "both reports mark and count just the latest form's questions that have no evidence" (
+  visits: Visits,
+) {
+  latest = visits[visits.size - 1]
+  unexamined = latest.listed().filter(q => latest.facts(q).is_empty())
+  count_line = "Not examined: {unexamined.size} of {latest.listed().size}"
+  history = History.of(forms_for(visits))
+  for report in [
+    inspector_report.render_history(history),
+    FactoryReport.of_history(history).render(),
+  ] {
+    marked = report.split_text("\n\n")
+      .filter(section => section.trim_end().ends_with("\n  No evidence was entered."))
+    expect marked.map(section => Text(section.cut(' ').0)) == unexamined.map(q => "[Q{q}]")
+    expect report.count("Not examined:") == Int(not unexamined.is_empty())
+    expect report.contains(" unsupported\n{count_line}\n") == not unexamined.is_empty()
+  }
+}

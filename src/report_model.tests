@@ -236,12 +236,15 @@ fn expect_model_report(topics: [Topic], rules: Rules, minimum: Minimum, seed: u6
     }
 
     sections += counts
+    if facts.is_empty() { sections += "  No evidence was entered.\n" }
   }
 
   issues = ["established", "suspected", "unsupported"].map(
     status => "{verdicts.count(found => found.0.starts_with(status))} {status}"
   )
-  summary = "Issues: {issues.join(", ")}\nOverall rating: "
+  unexamined = topics.count(topic => topic.all_facts().is_empty())
+  warning = if unexamined > 0 { "Not examined: {unexamined} of {topics.size}\n" } else { "" }
+  summary = "Issues: {issues.join(", ")}\n{warning}Overall rating: "
   expect confidential.contains("{summary}{model_worst(verdicts.map(found => found.1))}\n")
 
   hedge = if model_worst(if_all_widespread) == model_worst(told) { "" } else { "at least " }
