@@ -57,7 +57,7 @@
 - An unknown field, a name that's listed twice, or evidence with an unlisted name is refused.
 - A worker belongs to one department, and an interview counts toward that department.
 - A document that covers several departments has to be entered once for each.
-- A question with no evidence is unsupported. Only the inspector is told that none was entered.
+- Any one entry makes a question examined, even a management record of compliance.
 - A suspected issue has a scope too, which the factory is told on the same terms. Its rating
   ranks below that of any established violation.
 - A department is small, on a question, if fewer than twice the minimum answered it there.

@@ -65,6 +65,10 @@ least `percent` of those who answered that question.
 A suspected issue is rated "follow up", and an unsupported one "no finding". The overall rating is
 the worst of them all.
 
+A question with no evidence is unsupported, and both reports end it with `No evidence was entered.`
+If the latest form has any, both summaries have a line such as `Not examined: 1 of 4`, out of that
+form's questions.
+
 ## Following a violation
 Forms have to name one factory, and no two may share a date. A refusal of one of them names its
 file. Factories, question ids and departments match across visits as names do within a form. Workers
@@ -119,8 +123,8 @@ Both reports then have these lines after the issue's rating:
 Give every form since an issue opened, since the program remembers nothing between runs.
 
 ## What the factory sees
-It gets each question's status, a rating, and its progress, actions and due dates. It gets no
-evidence, notes or standards, and no count from an earlier visit.
+It gets each question's status, a rating, and its progress, actions and due dates, and is told if no
+evidence was entered. It gets no evidence, notes or standards, and no count from an earlier visit.
 
 - It is told "widespread" exactly when, under `standard.widespread`, workers agree, or observations
   and documents alone show the violation in enough departments, or its own report has that many rows

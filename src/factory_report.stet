@@ -20,6 +20,7 @@ pub data Finding {
   question: Text,
   verdict: FactoryVerdict,
   follow_up: FollowUp,
+  is_examined: Bool,  // some evidence was entered
   records_disagree: Bool,
   workers: Breakdown?,
 }
@@ -60,6 +61,7 @@ internal fn Finding.of(
     question: issue.question,
     verdict: found,
     follow_up,
+    is_examined: not issue.evidence.is_empty(),
     records_disagree: found.status != :unsupported
       and source_shows(issue.evidence, :management_record, :compliance),
     workers,
@@ -195,6 +197,7 @@ pub fn FactoryReport.of_history(visits: History) -> FactoryReport fails NamesInt
       finding == Finding.of(inspected.issues[at], inspected.minimum_group, finding.follow_up)
         and finding.id == inspected.issues[at].id
         and finding.question == inspected.issues[at].question
+        and finding.is_examined == (inspected.issues[at].evidence.size > 0)
         and finding.verdict
           == FactoryVerdict.of(inspected.issues[at], finding.workers?.groups.size else 0)
         and finding.verdict.is_true_of(inspected.issues[at].verdict())
@@ -275,7 +278,8 @@ fn FactoryReport.pieces(self) -> List<Piece> {
   pieces += [:own(:minimum_middle), :number(@minimum_group), :own(:minimum_closing)]
   pieces += [:own(:no_count), :own(:no_scope), :own(:line)]
   statuses = @findings.map(finding => finding.verdict.status)
-  pieces += summary(@factory, @date, statuses, @overall_rating())
+  unexamined = @findings.count(finding => not finding.is_examined)
+  pieces += summary(@factory, @date, statuses, unexamined, @overall_rating())
   if @has_earlier_visits { pieces += open_issues_line(@follow_ups(), @date) }
   for finding in @findings {
     pieces += finding.pieces(@follow_up_lines(finding.follow_up))
@@ -296,6 +300,7 @@ fn FactoryReport.follow_up_lines(self, follow_up: FollowUp) -> List<Piece> {
 fn Finding.pieces(self, follow_up_lines: [Piece]) -> List<Piece> {
   scope: Scope? = if @verdict.is_widespread { :widespread } else { none }
   var pieces = heading(@id, @question, @verdict.status, scope, @verdict.rating) + follow_up_lines
+  if not @is_examined { pieces += [:own(:indent), :own(:no_evidence)] }
   if @records_disagree { pieces += [:own(:indent), :own(:records_disagree)] }
 
   shown = @workers else return pieces

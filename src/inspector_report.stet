@@ -17,7 +17,7 @@ import ./wording {
 pub fn render(take inspected: Inspection) -> Text { render_history(History.of_one(inspected)) }
 
 pub fn render_history(visits: History) -> Text {
-  claim before summary(_, _, _, given) {
+  claim before summary(_, _, _, _, given) {
     given == :exactly(
       worst(inspectors_ratings(visits.latest.issues, visits.standings(), visits.unlisted()))
     )
@@ -36,7 +36,10 @@ pub fn render_history(visits: History) -> Text {
   overall = worst(ratings)
   var report =
     "INSPECTOR'S REPORT\nConfidential: this identifies workers. Never give it to the factory.\n\n"
-  report += printed(summary(inspected.factory, inspected.date, statuses, :exactly(overall)))
+  unexamined = inspected.issues.count(issue => issue.evidence.is_empty())
+  report += printed(
+    summary(inspected.factory, inspected.date, statuses, unexamined, :exactly(overall))
+  )
   if visits.has_several() {
     report += printed(open_issues_line(follow_ups, inspected.date))
   }
@@ -95,7 +98,7 @@ fn describe_missing(missing: [Need]) -> Text {
 }
 
 fn render_evidence(issue: Issue) -> Text {
-  if issue.evidence.is_empty() { return "  No evidence was entered.\n" }
+  if issue.evidence.is_empty() { return printed([:own(:indent), :own(:no_evidence)]) }
 
   tally = Tally.of(issue.evidence)
   var section = """

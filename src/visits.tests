@@ -90,6 +90,7 @@ test "management's records of compliance leave an issue open, with its rating" {
   report = each_report(forms)
   expect report.contains("""
     Issues: 0 established, 0 suspected, 4 unsupported
+    Not examined: 2 of 4
     Overall rating: critical
     Open issues: 2 (1 overdue)
 
@@ -430,7 +431,7 @@ test "neither a carried rating nor a recheck shows whether a department's only w
 
   told = for_factory([spoke, later])
   expect told.contains("Overall rating: at least medium\n")
-  expect told.ends_with("  Carried rating: at least medium\n")
+  expect told.ends_with("  Carried rating: at least medium\n  No evidence was entered.\n")
   expect told == for_factory([kept_quiet, later])
 
   later.evidence = answers("overtime", :compliance, ["W05", "W06", "W07"])

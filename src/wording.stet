@@ -17,6 +17,7 @@ pub table Phrase   | words: Str {
   factory          | "Factory: "
   inspected        | "Inspected: "
   issues           | "Issues: "
+  not_examined     | "Not examined: "
   overall_rating   | "Overall rating: "
   open_issues      | "Open issues: "
   before_overdue   | " ("
@@ -35,6 +36,7 @@ pub table Phrase   | words: Str {
   due              | "Due: "
   overdue          | ", overdue"
   records_disagree | "Factory records that show compliance do not overturn this.\n"
+  no_evidence      | "No evidence was entered.\n"
   reporting        | "Workers reporting a violation"
   pool             | pool_label
   of               | " of "
@@ -79,10 +81,13 @@ pub fn printed(pieces: [Piece]) -> Text {
 // Entered text can't add a line to a report, or send a command to the terminal.
 pub fn one_line(text: Str) -> Text { printf.replace_control_chars(unicode.words(text).join(" ")) }
 
+// `statuses` has one for each of the latest form's questions, and `unexamined` of those have no
+// evidence.
 pub fn summary(
   factory: Str,
   date: time.Date,
   statuses: [Status],
+  unexamined: Size,
   overall: StatedRating,
 ) -> List<Piece> {
   var pieces: List<Piece> = [:own(:factory), :entered(factory)]
@@ -91,6 +96,16 @@ pub fn summary(
     if at > 0 { pieces.push(:own(:comma)) }
     count = statuses.count(found => found == status)
     pieces += [:number(count), :own(:space), :status(status)]
+  }
+
+  if unexamined > 0 {
+    pieces += [
+      :own(:line),
+      :own(:not_examined),
+      :number(unexamined),
+      :own(:of),
+      :number(statuses.size),
+    ]
   }
 
   pieces + [:own(:line), :own(:overall_rating), :rating(overall), :own(:line)]
