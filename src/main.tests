@@ -160,3 +160,31 @@ test "a remedy with a blank action or too many days stops both reports" with sce
       == `"questions[1].remedy.` + reason
   })
 }
+
+test "a factory's name needs a letter or a digit" with scenarios {
+  with_tool(() => {
+    expect refusal(each("inspector", "factory"), "Lotus Garment Co.", each("", "  ", "***"))
+      == "each factory needs a name with a letter or a digit"
+  })
+}
+
+test "a number will do as a factory's name, and so will Khmer" with scenarios {
+  name = each("7", "រោងចក្រ")
+  input = example.utf8_lossy().replace("Lotus Garment Co.", name)
+  with_tool(() => {
+    outcome = run_command("{each("inspector", "factory")} -", input: input)
+    expect outcome.exit_code == 0 and outcome.stdout.contains("Factory: {name}\n")
+  })
+}
+
+test "the form with a blank factory is the one refused, in either order" with scenarios {
+  february =
+    example.utf8_lossy().replace("2027-01-05", "2027-02-04").replace("Lotus Garment Co.", "???")
+  files = each("lotus.json february.json", "february.json lotus.json")
+  with_tool(() => {
+    scenarios.write_file("february.json", february)
+    outcome = run_command("{each("inspector", "factory")} {files}")
+    expect outcome.exit_code == 1 and outcome.stdout == ""
+    expect outcome.stderr.starts_with("findings: february.json: ")
+  })
+}
