@@ -121,10 +121,11 @@ pub spec fn can_fall_due(questions: [Question], date: time.Date) -> Bool {
   }
 }
 
-// A form is valid if it lists each name once, every entry goes with names that it lists, and each
-// remedy has a date to fall due on.
+// A form is valid if it names its factory, it lists each name once, every entry goes with names
+// that it lists, and each remedy has a date to fall due on.
 pub spec fn is_valid(entered: Form) -> Bool {
-  has_good_roster(entered.departments)
+  not names.is_blank(names.key(entered.factory))
+    and has_good_roster(entered.departments)
     and has_no_look_alikes(entered.departments)
     and is_good_list(entered.questions.map(question => question.id))
     and can_fall_due(entered.questions, entered.date)
