@@ -28,7 +28,7 @@ Start from [examples/lotus.json](examples/lotus.json). Text may be in Khmer or E
 
 | Field | Holds |
 |-|-|
-| `factory`, `date` | The factory's name, and a date such as `2027-01-05` |
+| `factory`, `date` | The factory's name, which needs a letter or a digit, and a date such as `2027-01-05` |
 | `minimum_group` | The smallest group of workers that the factory may see counted, 2 or more |
 | `standard` | How much agreement is needed (see below) |
 | `departments` | Each one's `name`, and the identifiers of its `interviewees` |
@@ -181,9 +181,10 @@ rule out a crash, and they take on trust which spellings of a name match. In the
 listed identifier, so someone who is listed as both `Sok Dara` and `Dara Sok` is two workers.
 
 Proved of reading a form:
-- It is accepted exactly when no question id, department or interviewee is blank or listed twice, no
-  two interviewees are spelled alike, each entry's question, interviewee and department are listed
-  and go together, and no remedy would fall due after the year 9999.
+- It is accepted exactly when the factory's name isn't blank, no question id, department or
+  interviewee is blank or listed twice, no two interviewees are spelled alike, each entry's question,
+  interviewee and department are listed and go together, and no remedy would fall due after the
+  year 9999.
 - Each question's issue has its severity, its standard, its remedy's action and due date, and
   exactly the entries on it, each under the worker and department that the form lists.
 - Several forms are accepted exactly when each is, they name one factory, and no two share a date.

@@ -39,7 +39,7 @@ pub type Inspection {
   pub readonly issues: List<Issue>,
 }
 
-pub type NameKind = question | department | interviewee
+pub type NameKind = factory | question | department | interviewee
 
 // `entry` is a position in the form's evidence, from 0.
 pub type Problem =
@@ -243,6 +243,8 @@ pub fn Inspection.of(entered: Form) -> Inspection fails Problem {
       and result.date == entered.date
       and result.minimum_group == entered.minimum_group
   }
+
+  if names.is_blank(names.key(entered.factory)) { fail Problem.blank_name(:factory) }
 
   roster = Roster.of(entered)
   var issues = Directory<Issue> { kind: :question }
