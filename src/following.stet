@@ -140,10 +140,14 @@ pub spec fn inspectors_ratings(
     )
 }
 
-// All that these visits ordered, and then the latest visit's order, if it gave one.
-pub spec fn orders_given(open: [Sighting], latest: Order?) -> [Order] {
-  earlier = open.map(then => if establishes(then) { then.issue.order } else { none })
-  (earlier + [latest]).filter_map(order => order)
+// A visit orders nothing unless it establishes the issue.
+pub spec fn ordered_by(issue: Issue) -> [Order] {
+  if status_of(issue) == :established and issue.order is some(order) { [order] } else { [] }
+}
+
+pub spec fn orders_given(open: [Sighting]) -> [Order] {
+  last = open.last() else return []
+  orders_given(open[..open.size - 1]) + ordered_by(last.issue)
 }
 
 spec fn print_alike(a: Order, b: Order) -> Bool { one_line(a.action) == one_line(b.action) }
@@ -152,14 +156,16 @@ pub spec fn printed_actions(orders: [Order]) -> [Text] {
   orders.map(order => one_line(order.action))
 }
 
-// True if `orders` has each action once, in the order first given, with the earliest of its dates.
+// True if `orders` has each action once, in the order and the spelling that it was first given,
+// with the earliest of its dates.
 pub spec fn are_merged_from(orders: [Order], given: [Order]) -> Bool {
   printed_actions(orders) == without_repeats(printed_actions(given))
     and (every one in given {
       any order in orders { print_alike(order, one) and order.due <= one.due }
     })
     and every order in orders {
-      any one in given { print_alike(order, one) and order.due == one.due }
+      given.first_where(one => print_alike(order, one))?.action == order.action
+        and any one in given { print_alike(order, one) and order.due == one.due }
     }
 }
 

@@ -28,8 +28,6 @@ pub fn Issue.verdict(self) -> Verdict {
   weigh(@evidence, @standard, @severity)
 }
 
-internal fn Issue.is_established(self) -> Bool { @verdict().status == :established }
-
 // The evidence spells each worker and department as the form's list of departments does.
 pub type Inspection {
   pub readonly factory: Text,

@@ -4,8 +4,8 @@ import ./evidence { Evidence }
 import ./factory_report { Finding }
 import ./factory_verdict { FactoryVerdict, are_true_of, is_true_of, overall, rank }
 import ./following {
-  establishes, is_carried, is_met, is_needed, is_needed_by_any, one_more_visit, open_after,
-  orders_given, resolves, status_of,
+  are_merged_from, establishes, is_carried, is_met, is_needed, is_needed_by_any, one_more_visit,
+  open_after, ordered_by, orders_given, resolves, status_of,
 }
 import ./form { GroupSize }
 import ./inspection { Issue }
@@ -107,11 +107,13 @@ pub type Case {
   // The visit that opened the issue, and each since that has established or suspected it. It's open
   // if there are any.
   pub readonly open: List<Sighting>,
-  needs: List<Need>,  // all that those visits call for
+  needs: List<Need>,     // all that those visits call for
+  ordered: List<Order>,  // all that they ordered, with repeats
   was_resolved: Bool,
 }
   claim @open.is_empty() or establishes(@open[0])
   claim every need: Need { @needs.has(need) == is_needed_by_any(need, @open) }
+  claim @ordered == orders_given(@open)
 
 fn are_met(needs: Set<Need>, now: [Evidence]) -> Bool {
   claim result == every need in needs { is_met(need, now) }
@@ -126,10 +128,11 @@ pub fn Case.of(trail: [Sighting]) -> Case {
     result.was_resolved == any seen in trail { establishes(seen) }
   }
 
-  var open = List<Sighting>(), needs = Set<Need>(), was_resolved = false
+  var open = List<Sighting>(), needs = Set<Need>(), ordered = List<Order>(), was_resolved = false
   for at, seen in trail {
     invariant open == open_after(trail[..at])
     invariant every need: Need { needs.has(need) == is_needed_by_any(need, open) }
+    invariant ordered == orders_given(open)
     invariant (was_resolved or not open.is_empty()) == any done in trail[..at] { establishes(done) }
 
     proof one_more_visit(trail, at)
@@ -143,17 +146,19 @@ pub fn Case.of(trail: [Sighting]) -> Case {
     match status {
       :established | :suspected => {
         open.push(seen)
-        needs.extend(needs_of(seen.issue))
+        needs.extend(needs_of(seen.issue, status))
+        if status == :established and seen.issue.order is some(order) { ordered.push(order) }
       }
       :unsupported => if are_met(needs, seen.issue.evidence) {
         open = []
         needs = Set()
+        ordered = []
         was_resolved = true
       }
     }
   }
 
-  Case { open, needs: needs.keys(), was_resolved }
+  Case { open, needs: needs.keys(), ordered, was_resolved }
 }
 
 // True if each reader's latest rating, or their carried one, is as bad as any at these visits.
@@ -195,10 +200,7 @@ fn Case.carried(self, now: Ratings = unrated) -> CarriedRating? {
 
 // Pass the latest visit's order if it establishes the issue.
 fn Case.orders(self, latest: Order? = none) -> List<Order> {
-  claim result == merge_orders(orders_given(@open, latest))
-
-  earlier = @open.map(seen => if seen.issue.is_established() { seen.issue.order } else { none })
-  merge_orders((earlier + [latest]).filter_map(order => order))
+  merge_orders(if latest is some(order) { @ordered + [order] } else { @ordered })
 }
 
 fn Case.not_rechecked(self, since: time.Date, take missing: List<Need>) -> Standing {
@@ -245,10 +247,8 @@ pub fn Case.standing(self, now: Issue, minimum: GroupSize) -> Standing {
 
   claim if Ratings.of(now, minimum) returns given { result.is_true_beside(given.told, given.found) }
 
-  claim if found == :established {
-    result.orders == merge_orders(orders_given(@open, now.order))
-  } else if stays_open {
-    result.orders == merge_orders(orders_given(@open, none))
+  claim if found == :established or stays_open {
+    are_merged_from(result.orders, orders_given(@open) + ordered_by(now))
   } else {
     result.orders.is_empty()
   }
@@ -295,7 +295,7 @@ pub fn Case.standing_if_unlisted(self) -> Standing {
   claim if not @open.is_empty() {
     result.progress == :not_rechecked(@open[0].date)
       and is_carried_from(result.carried, @open, unrated)
-      and result.orders == merge_orders(orders_given(@open, none))
+      and are_merged_from(result.orders, orders_given(@open))
   }
 
   claim is_no_better(result.carried, :exactly(:no_finding), :no_finding, @open)

@@ -1,8 +1,9 @@
 // What a later visit has to cover before it can resolve an issue.
-import ./evidence { Evidence, by_department, count_workers }
-import ./following { is_met, is_needed }
+import ./evidence { Evidence, count_workers }
+import ./following { is_met, is_needed, status_of }
 import ./inspection { Issue }
 import ./names { NameKey }
+import ./verdict { Status }
 
 pub type Need =
   | exhibit(department: Text)  // an observation or other document that shows compliance there
@@ -13,32 +14,26 @@ pub type Need =
 //
 // This must go by who was asked, and never by what they said. The factory is told whether these
 // were met, so a need to return to where a worker complained would give that worker away.
-pub fn needs_of(then: Issue) -> List<Need> {
-  claim every need: Need { result.has(need) == is_needed(need, then) }
-
-  is_established = then.is_established()
-  workers = min(then.standard.established.workers, count_workers(then.evidence).asked())
-  var needs: List<Need> = if is_established { [:answers(workers)] } else { [] }
-  departments = by_department(then.evidence)
-  for department, there in departments {
-    invariant every need in needs { is_needed(need, then) }
-    invariant if is_established { needs.has(:answers(workers)) }
-    invariant every done, _ in departments {
-      _rest.has(done) or every need in [Need.exhibit(done), :voice(done)] {
-        if is_needed(need, then) { needs.has(need) }
-      }
-    }
-
-    if there.any(item => item.source is not :interview(_) and item.shows == :violation) {
-      needs.push(:exhibit(department))
-    }
-
-    if is_established and there.any(item => item.source is :interview(_)) {
-      needs.push(:voice(department))
-    }
+pub fn needs_of(then: Issue, status: Status) -> List<Need> {
+  claim if status == status_of(then) {
+    every need: Need { result.has(need) == is_needed(need, then) }
   }
 
-  needs
+  seen = then.evidence.filter(item => item.source is not :interview(_) and item.shows == :violation)
+  looks = department_names(seen).map(name => Need.exhibit(name))
+  if status != :established { return looks }
+
+  workers = min(then.standard.established.workers, count_workers(then.evidence).asked())
+  interviews = then.evidence.filter(item => item.source is :interview(_))
+  looks + [Need.answers(workers)] + department_names(interviews).map(name => Need.voice(name))
+}
+
+fn department_names(items: [Evidence]) -> List<Text> {
+  claim every name: Text {
+    result.has(name) == any item in items { item.department == name }
+  }
+
+  Set.of(items.map(item => item.department[..])).map(name => Text(name))
 }
 
 fn departments_of(items: [Evidence]) -> Set<NameKey> {
@@ -46,7 +41,7 @@ fn departments_of(items: [Evidence]) -> Set<NameKey> {
     result.has(key) == any item in items { names.key(item.department) == key }
   }
 
-  Set.of(Set.of(items.map(item => item.department[..])).map(name => names.key(name)))
+  Set.of(department_names(items).map(name => names.key(name)))
 }
 
 // Management's own records meet no need.

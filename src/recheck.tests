@@ -7,7 +7,7 @@ fn lacking(then: [Evidence], now: [Evidence], source_kinds: SourceKinds = 1) -> 
   var standard = usual
   standard.established.source_kinds = source_kinds
   issue = Issue { id: "pay", question: "", severity: :serious, standard, evidence: then }
-  unmet(needs_of(issue), now)
+  unmet(needs_of(issue, issue.verdict().status), now)
 }
 
 test "where a violation was seen or documented, compliance has to be" {

@@ -38,6 +38,7 @@ pub fn merge_orders(given: [Order]) -> List<Order> {
     invariant merged.keys() == without_repeats(printed_actions(given[..at]))
     invariant every action, kept in merged {
       action == one_line(kept.action)
+        and given[..at].first_where(done => one_line(done.action) == action)?.action == kept.action
         and any done in given[..at] { one_line(done.action) == action and done.due == kept.due }
     }
 
