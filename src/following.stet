@@ -17,20 +17,27 @@ pub spec fn answering(items: [Evidence]) -> Int {
   count_different(speakers(items, :violation)) + count_different(deniers(items))
 }
 
+// True if an observation or any document showed the violation there.
+pub spec fn was_seen_in(items: [Evidence], department: Text) -> Bool {
+  any item in items {
+    item.department == department and item.source is not :interview(_) and item.shows == :violation
+  }
+}
+
+pub spec fn was_asked_in(items: [Evidence], department: Text) -> Bool {
+  any item in items {
+    item.department == department and item.source is :interview(_)
+  }
+}
+
 // True if a visit since the issue opened calls for this.
 pub spec fn is_needed(need: Need, then: Issue) -> Bool {
   if need is not :exhibit(_) and status_of(then) != :established { return false }
 
   match need {
-    :exhibit(department) => any item in then.evidence {
-      item.department == department
-        and item.source is not :interview(_)
-        and item.shows == :violation
-    }
+    :exhibit(department) => was_seen_in(then.evidence, department)
     :answers(workers) => workers == min(then.standard.established.workers, answering(then.evidence))
-    :voice(department) => any item in then.evidence {
-      item.department == department and item.source is :interview(_)
-    }
+    :voice(department) => was_asked_in(then.evidence, department)
   }
 }
 

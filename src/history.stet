@@ -131,6 +131,12 @@ pub fn History.standings(self) -> List<Standing> {
     }
   }
 
+  claim every at, issue in @latest.issues {
+    if Finding.of(issue, @latest.minimum_group) returns finding {
+      result[at].is_true_beside(finding.verdict.rating, issue.verdict().rating)
+    }
+  }
+
   trails = by_question(@sightings())
   @latest.issues.map(
     issue => Case.of(trails.get(names.key(issue.id)) else []).standing(issue, @latest.minimum_group)

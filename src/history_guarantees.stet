@@ -4,8 +4,9 @@ import ./evidence { Evidence, deniers, speakers }
 import ./factory_report { FactoryReport, Finding, covers }
 import ./factory_verdict { rank }
 import ./following {
-  answering, establishes, inspectors_ratings, is_met, is_needed, is_needed_by_any, one_more_visit,
-  open_after, resolves, status_of, trail_of,
+  answering, are_merged_from, establishes, inspectors_ratings, is_met, is_needed, is_needed_by_any,
+  one_more_visit, open_after, ordered_by, orders_given, printed_actions, resolves, status_of,
+  trail_of,
 }
 import ./form { GroupSize }
 import ./guarantees { repeats_and_clean_records_change_nothing }
@@ -14,6 +15,7 @@ import ./inspection { Issue }
 import ./progress { Case, Ratings, Sighting }
 import ./reading { same_name }
 import ./recheck { Need }
+import ./remedy { Order }
 import ./verdict { StatedRating }
 
 spec fn rechecks(now: Issue, then: Sighting) -> Bool {
@@ -277,6 +279,32 @@ pub proof fn alike_stay_open_alike(a: [Sighting], b: [Sighting]) {
   }
 }
 
+proof fn alike_order_alike(a: [Sighting], b: [Sighting]) {
+  require are_alike_trails(a, b)
+
+  claim orders_given(a) == orders_given(b)
+
+  if a.size > 0 { alike_order_alike(a[..a.size - 1], b[..b.size - 1]) }
+}
+
+proof fn orders_merge_one_way(given: [Order]) {
+  claim every a: List<Order> {
+    every b: List<Order> {
+      if are_merged_from(a, given) and are_merged_from(b, given) { a == b }
+    }
+  } by {
+    if are_merged_from(a, given) and are_merged_from(b, given) {
+      prove a.size == b.size and printed_actions(a).all_distinct(action => action)
+      prove every at in 0..a.size { a[at] == b[at] } by {
+        prove printed_actions(a)[at] == printed_actions(b)[at]
+        prove a[at].action == b[at].action
+        prove a[at].due <= b[at].due
+        prove b[at].due <= a[at].due
+      }
+    }
+  }
+}
+
 // Nor can they change its progress, its actions or their due dates.
 pub proof fn alike_stand_alike(
   a: [Sighting],
@@ -300,4 +328,8 @@ pub proof fn alike_stand_alike(
 
   alike_stay_open_alike(a, b)
   alike_resolve_alike(open_after(a), a_now, open_after(b), b_now)
+  alike_order_alike(open_after(a), open_after(b))
+  prove ordered_by(a_now) == ordered_by(b_now)
+  orders_merge_one_way(orders_given(open_after(a)))
+  orders_merge_one_way(orders_given(open_after(a)) + ordered_by(a_now))
 }

@@ -1,6 +1,6 @@
 // What a later visit has to cover before it can resolve an issue.
 import ./evidence { Evidence, count_workers }
-import ./following { is_met, is_needed, status_of }
+import ./following { is_met, is_needed, status_of, was_asked_in, was_seen_in }
 import ./inspection { Issue }
 import ./names { NameKey }
 import ./verdict { Status }
@@ -19,13 +19,28 @@ pub fn needs_of(then: Issue, status: Status) -> List<Need> {
     every need: Need { result.has(need) == is_needed(need, then) }
   }
 
-  seen = then.evidence.filter(item => item.source is not :interview(_) and item.shows == :violation)
-  looks = department_names(seen).map(name => Need.exhibit(name))
+  looks = looks_needed(then.evidence)
   if status != :established { return looks }
 
   workers = min(then.standard.established.workers, count_workers(then.evidence).asked())
-  interviews = then.evidence.filter(item => item.source is :interview(_))
-  looks + [Need.answers(workers)] + department_names(interviews).map(name => Need.voice(name))
+  looks + [Need.answers(workers)] + voices_needed(then.evidence)
+}
+
+fn looks_needed(then: [Evidence]) -> List<Need> {
+  claim every need: Need {
+    result.has(need) == (need is :exhibit(department) and was_seen_in(then, department))
+  }
+
+  seen = then.filter(item => item.source is not :interview(_) and item.shows == :violation)
+  department_names(seen).map(name => Need.exhibit(name))
+}
+
+fn voices_needed(then: [Evidence]) -> List<Need> {
+  claim every need: Need {
+    result.has(need) == (need is :voice(department) and was_asked_in(then, department))
+  }
+
+  department_names(then.filter(item => item.source is :interview(_))).map(name => Need.voice(name))
 }
 
 fn department_names(items: [Evidence]) -> List<Text> {
