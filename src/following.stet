@@ -153,11 +153,15 @@ pub spec fn ordered_by(issue: Issue) -> [Order] {
 }
 
 pub spec fn orders_given(open: [Sighting]) -> [Order] {
+  claim every then in open {
+    if establishes(then) and then.issue.order is some(order) { result.has(order) }
+  }
+
   last = open.last() else return []
   orders_given(open[..open.size - 1]) + ordered_by(last.issue)
 }
 
-spec fn print_alike(a: Order, b: Order) -> Bool { one_line(a.action) == one_line(b.action) }
+pub spec fn print_alike(a: Order, b: Order) -> Bool { one_line(a.action) == one_line(b.action) }
 
 pub spec fn printed_actions(orders: [Order]) -> [Text] {
   orders.map(order => one_line(order.action))

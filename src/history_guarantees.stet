@@ -5,8 +5,8 @@ import ./factory_report { FactoryReport, Finding, covers }
 import ./factory_verdict { rank }
 import ./following {
   answering, are_merged_from, establishes, inspectors_ratings, is_met, is_needed, is_needed_by_any,
-  one_more_visit, open_after, ordered_by, orders_given, printed_actions, resolves, status_of,
-  trail_of,
+  one_more_visit, open_after, ordered_by, orders_given, print_alike, printed_actions, resolves,
+  status_of, trail_of,
 }
 import ./form { GroupSize }
 import ./guarantees { repeats_and_clean_records_change_nothing }
@@ -34,6 +34,31 @@ pub proof fn a_violation_stays_until_rechecked(trail: [Sighting], at: Int) {
   if at < trail.size - 1 {
     a_violation_stays_until_rechecked(trail[..trail.size - 1], at)
   }
+}
+
+spec fn upholds(orders: [Order], given: Order) -> Bool {
+  any order in orders { print_alike(order, given) and order.due <= given.due }
+}
+
+// Whatever else is ordered, before or after, an order stays with its issue and is never put off.
+pub proof fn an_order_stays_until_resolved(
+  trail: [Sighting],
+  then: Sighting,
+  given: Order,
+  now: Issue,
+  minimum: GroupSize,
+) {
+  require open_after(trail).has(then), establishes(then), then.issue.order == given
+
+  claim if Case.of(trail).standing(now, minimum) returns standing {
+    standing.progress == :resolved or upholds(standing.orders, given)
+  }
+
+  claim if Case.of(trail).standing_if_unlisted() returns standing {
+    upholds(standing.orders, given)
+  }
+
+  prove (orders_given(open_after(trail)) + ordered_by(now)).has(given)
 }
 
 spec fn clears(now: Issue, department: Text) -> Bool {
