@@ -64,3 +64,18 @@ assert report("inspector", files).count(missing) == QUESTIONS
 protected = report("factory", files)
 assert f"Overall rating: medium\nOpen issues: {QUESTIONS} (0 overdue)\n" in protected
 assert "Line" not in protected and "2000" not in protected
+
+# At each of those visits, every issue is established again, with an action that's new or a year old.
+for entry in later["evidence"]:
+    entry["shows"] = "violation"
+for month, name in enumerate(files[1:]):
+    later["date"] = name.removesuffix(".json")
+    for question in later["questions"]:
+        question["remedy"] = {"action": f"Mend {question['id']} in month {month % 12}.", "days": 0}
+    with open(name, "w") as file:
+        json.dump(later, file)
+
+for kind in ("inspector", "factory"):
+    printed = report(kind, files)
+    assert f"Open issues: {QUESTIONS} ({QUESTIONS} overdue)\n" in printed
+    assert printed.count("  Action: ") == printed.count("  Due: 2028-") == QUESTIONS * 12
