@@ -57,8 +57,6 @@ pub proof fn an_order_stays_until_resolved(
   claim if Case.of(trail).standing_if_unlisted() returns standing {
     upholds(standing.orders, given)
   }
-
-  prove (orders_given(open_after(trail)) + ordered_by(now)).has(given)
 }
 
 spec fn clears(now: Issue, department: Text) -> Bool {
@@ -81,7 +79,6 @@ pub proof fn what_was_seen_stays_until_cleared(trail: [Sighting], at: Int, sign:
   claim is_needed_by_any(:exhibit(sign.department), open_after(trail))
 
   if at < trail.size - 1 {
-    prove trail[..trail.size - 1][..at] == trail[..at]
     what_was_seen_stays_until_cleared(trail[..trail.size - 1], at, sign)
   }
 }
