@@ -1,13 +1,7 @@
 # Notes
 
 ## Open questions for the owner
-1. **May the two reports differ on whether a continuing issue has a carried rating?** Today they do,
-   since each compares only the ratings that its own reader was given. If the inspector's rating
-   falls from "high" to "medium", and the factory read "at least medium" both times, only the
-   inspector gets the line. Giving it to both would show who spoke at the earlier visit (rule 7).
-2. **Is "at least medium" worse than "medium"?** Today it is, so it's carried when a serious issue
-   with no scope becomes a minor, widespread one. It may stand for "high", so dropping it could make
-   the factory's overall rating untrue (rule 6).
+None.
 
 ## Rules that must always hold
 1. A worker counts once on an issue, however often they repeat it.
@@ -72,7 +66,8 @@
 - A form is refused if one of its remedies would fall due after 9999-12-31, the last date there is.
 - What was observed or documented before an issue opened, when it was only suspected, needn't be
   rechecked.
-- `Missing:` comes straight after `Progress:`. It names each department once, in order of name, as
-  an earlier visit spelled it.
+- `Missing:` comes straight after `Progress:`. It lists the departments that lack an observation,
+  and then those that lack an answer. Each list has a department once, in order of name, as an
+  earlier visit spelled it.
 - If two forms clash, the refusal names the one that was given later. A form's factory is compared
-  with that of the first form given.
+  with that of the first form given, so a blank one after a named one is refused as another factory.

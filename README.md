@@ -77,9 +77,9 @@ aren't matched across visits.
 Each visit is weighed by itself. An issue opens at a visit that establishes it, and stays open until
 one resolves it. A visit resolves it if it's unsupported there, and all these hold:
 
-- Every department where an observation or any document has shown the violation since it opened, even
-  at a visit where it was only suspected, has an observation or other document showing compliance
-  now. Management's records won't do.
+- Every department where an observation or any document has shown the violation since it opened,
+  even at a visit where it was only suspected, has an observation or other document showing
+  compliance now. Management's records won't do.
 - For each visit that established it since it opened, at least as many workers answer it now as that
   visit's `established.workers`, or as answered then, if fewer.
 - Someone answers it now from every department where anyone answered at one of those visits, however
@@ -110,10 +110,10 @@ Both reports then have these lines after the issue's rating:
   established it since it opened, even if its severity was lowered later. That counts toward the
   overall rating. If it's established now, the line appears only if an earlier rating was worse. An
   issue that recurs carries nothing from before it was resolved.
-- An open issue has an `Action:` and a `Due:` line, even with one form, for each different action from
-  the visits that have established it since it opened, in the order first given. Actions that print
-  the same appear once, with the earliest of their dates. A date is overdue if the latest visit is
-  after it.
+- An open issue has an `Action:` and a `Due:` line, even with one form, for each different action
+  from the visits that have established it since it opened, in the order first given. Actions that
+  print the same appear once, with the earliest of their dates. A date is overdue if the latest
+  visit is after it.
 - All of an issue's actions stay until it's resolved, even one that the factory has carried out.
 - Open issues that the latest form doesn't list come last, in the order that they opened, with their
   last id and wording and only these lines. `Issues:` doesn't count them.
@@ -172,19 +172,20 @@ For a single form, `Inspection.of`, `render_for_inspector` and `FactoryReport.of
 
 For a layout of your own, use each of `visits.latest.issues` and its `verdict()`, with
 `visits.standings()` and `visits.unlisted()`. A standing's `for_inspector()` has the carried rating
-to print, if any. For the factory, use a FactoryReport's `findings`, `unlisted` and
-`overall_rating()`, which hold no more of a scope or a rating than it prints.
+to print, if any, and the `orders`. For the factory, use a FactoryReport's `findings`, `unlisted`
+and `overall_rating()`, which hold no more of a scope or a rating than it prints.
 
 ## What is proved, and what isn't
 The proofs start from parsed forms, and end at the findings that are about to be printed. They don't
-rule out a crash, and they take on trust which spellings of a name match. In them, a worker is one
-listed identifier, so someone who is listed as both `Sok Dara` and `Dara Sok` is two workers.
+rule out a crash, and they take on trust which spellings of a name match, and which actions print
+the same. In them, a worker is one listed identifier, so someone who is listed as both `Sok Dara`
+and `Dara Sok` is two workers.
 
 Proved of reading a form:
 - It is accepted exactly when the factory's name isn't blank, no question id, department or
-  interviewee is blank or listed twice, no two interviewees are spelled alike, each entry's question,
-  interviewee and department are listed and go together, and no remedy would fall due after the
-  year 9999.
+  interviewee is blank or listed twice, no two interviewees are spelled alike, each entry's
+  question, interviewee and department are listed and go together, and no remedy would fall due
+  after the year 9999.
 - Each question's issue has its severity, its standard, its remedy's action and due date, and
   exactly the entries on it, each under the worker and department that the form lists.
 - Several forms are accepted exactly when each is, they name one factory, and no two share a date.
@@ -202,11 +203,16 @@ Proved of weighing one visit, for the inspector's findings:
 
 Proved of following an issue:
 - It opens and is resolved exactly as "Following a violation" says. Its progress, carried ratings,
-  action and due date are as given there. That the factory's findings never get the inspector's
+  actions and due dates are as given there. That the factory's findings never get the inspector's
   carried rating in place of its own is only tested.
 - An established violation stays open until one later visit finds no sign of it and meets that
   section's three conditions, which needn't mean asking the workers who reported it. A visit with
   only management's records, or with no evidence, never resolves it.
+- An issue is never resolved while a department where it was observed or documented since it opened
+  hasn't been rechecked, or without an answer from each department that answered at a visit that
+  established it.
+- Every action ordered at a visit that establishes an issue stays with it until it's resolved, due
+  no later than any such visit made it.
 - An open issue that the latest form leaves out is still among the findings.
 - While an issue is open, a report's overall rating is at least as bad as each rating that its
   reader was given at the visits that have established the issue since it opened.
@@ -218,7 +224,8 @@ Proved of following an issue:
   answered and each visit's status stays the same.
 
 Proved of the factory's version:
-- Each issue has the inspector's status, progress, action and due date, and none is left out.
+- Each issue has the inspector's status, progress, actions and due dates, and none is left out.
+- A question is marked as not examined exactly when the latest form has no evidence on it.
 - An issue is called widespread, and its rating begins with "at least", exactly as "What the factory
   sees" says.
 - Every scope and rating, and the overall rating, is true of the inspector's findings. A carried
@@ -238,8 +245,8 @@ Checked on every run, with a proof that the check is never skipped:
   name. The report's own words, its counts and its dates aren't searched.
 
 Only tested:
-- Parsing the JSON, which names and actions are blank, which names match or are alike, the refusals'
-  wording and the exit codes.
+- Parsing the JSON, which names and actions are blank, which names match or are alike, which actions
+  print the same, the refusals' wording and the exit codes.
 - Which departments are pooled, and that counts are shown when they may be. The factory's whole
   report is compared with a plain model.
 - That the counts and the choice of rows give away nobody's answer. This is tried for nine workers
@@ -248,8 +255,9 @@ Only tested:
 - That swapping two workers' answers at any visit leaves the factory's whole report as it was,
   carried ratings included, unless it changes that visit's rows.
 - That management's records of compliance leave the factory's carried rating as it was.
-- What is overdue, the count of open issues, the `Missing:` line, and the order and wording of
-  unlisted issues. Both reports on several visits are compared with a plain model.
+- What is overdue, the counts of open issues and of questions not examined, the `Missing:` line, and
+  the order and wording of unlisted issues. Both reports on several visits are compared with a plain
+  model.
 - The printed text of both reports, with their summaries, and that identifiers and notes leave no
   trace in the factory's.
 - That another project can add the library, and gets the same reports as the command.
