@@ -3,6 +3,7 @@ import server/scenarios { CommandResult, run_command, start_command }
 import /findings { Inspection, render_for_inspector }
 
 const example: [u8] = embed "../examples/lotus.json"
+const later_example: [u8] = embed "../examples/lotus-february.json"
 
 fn with_tool(scene: fn()) {
   scenarios.run(main, autostart: false, files: [("lotus.json", example.utf8_lossy())], scene)
@@ -59,6 +60,39 @@ test "the factory's report on the example" with scenarios {
     """
   with_tool(() => {
     expect run_command("factory lotus.json") == CommandResult { stdout: expected }
+  })
+}
+
+test "the factory's report on both examples" with scenarios {
+  ending = """
+    Factory: Lotus Garment Co.
+    Inspected: 2027-02-04
+    Issues: 1 established, 0 suspected, 2 unsupported
+    Overall rating: critical
+    Open issues: 2 (0 overdue)
+
+    [overtime] Is overtime voluntary?
+      Finding: unsupported
+      Rating: no finding
+      Progress: resolved
+
+    [exits] Are emergency exits unlocked?
+      Finding: unsupported
+      Rating: no finding
+      Progress: not rechecked, open since 2027-01-05
+      Carried rating: critical
+
+    [union] Are union members treated equally?
+      Finding: established
+      Rating: at least medium
+      Progress: new
+      Action: Treat members equally.
+      Due: 2027-02-18
+
+    """
+  with_tool(() => {
+    outcome = run_command("factory lotus.json -", input: later_example.utf8_lossy())
+    expect outcome.exit_code == 0 and outcome.stdout.ends_with(ending)
   })
 }
 
@@ -158,6 +192,39 @@ test "a remedy with a blank action or too many days stops both reports" with sce
   with_tool(() => {
     expect refusal(each("inspector", "factory"), `"id": "exits",`, remedy)
       == `"questions[1].remedy.` + reason
+  })
+}
+
+// Returns the example with a remedy for one of its questions.
+fn example_with_remedy(id: Str, action: Str, days: Int) -> Text {
+  field = "\"id\": \"{id}\","
+  remedy = "\"remedy\": \{\"action\": \"{action}\", \"days\": {days}},"
+  example.utf8_lossy().replace(field, field + remedy)
+}
+
+test "nothing is printed for the factory if an earlier action names an interviewee" with scenarios {
+  with_tool(() => {
+    scenarios.write_file("january.json", example_with_remedy("exits", "Repay W01.", 1))
+    outcome = run_command("factory january.json -", input: later_example.utf8_lossy())
+    expect outcome.exit_code == 1 and outcome.stdout == ""
+    expect outcome.stderr.contains("interviewee 'W01'")
+  })
+}
+
+test "a remedy can't fall due after the year 9999, even if it isn't ordered" with scenarios {
+  (command, days) = (each("inspector", "factory"), each(0, 1))
+  input = example_with_remedy("age", "Check ages.", days).replace("2027-01-05", "9999-12-31")
+  with_tool(() => {
+    outcome = run_command("{command} -", input: input)
+    if days == 0 {
+      expect outcome.exit_code == 0 and outcome.stdout.contains("[age] ")
+      expect not outcome.stdout.contains("Action:")
+    } else {
+      expect outcome == CommandResult {
+        exit_code: 1,
+        stderr: "findings: the remedy for 'age' would fall due after the year 9999\n",
+      }
+    }
   })
 }
 

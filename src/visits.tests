@@ -700,3 +700,90 @@ test "an open issue with no evidence says so last, but only if the latest form l
   unlisting = each_report([Form.parse(example), Form { ..later, questions: [] }])
   expect not unlisting.contains("Not examined:") and not unlisting.contains("No evidence")
 }
+
+// January has the first remedy for exits. February finds the same door locked, and has the second.
+fn locked_twice(first: Remedy, second: Remedy) -> List<Form> {
+  [
+    with_remedy(Form.parse(example), "exits", first),
+    with_remedy(visit_on(2, 4, exits_seen(:violation, "Cutting")), "exits", second),
+  ]
+}
+
+test "actions that differ by a capital letter are both printed" {
+  forms = locked_twice(
+    Remedy { action: "Unlock the east door.", days: 1 },
+    Remedy { action: "unlock the east door.", days: 1 },
+  )
+  expect lines_on(each_report(forms), "exits")[2..] == [
+    "Action: Unlock the east door.",
+    "Due: 2027-01-06, overdue",
+    "Action: unlock the east door.",
+    "Due: 2027-02-05",
+  ]
+}
+
+test "actions that differ only in a control character appear once" {
+  forms = locked_twice(
+    Remedy { action: "Unlock it.\u{1b}", days: 60 },
+    Remedy { action: "Unlock it.\u{7}", days: 1 },
+  )
+  expect lines_on(each_report(forms), "exits")[2..]
+    == ["Action: Unlock it.\u{fffd}", "Due: 2027-02-05"]
+}
+
+test "an action that names an interviewee stops the factory's version until it's resolved" {
+  first = with_remedy(Form.parse(example), "exits", Remedy { action: "Repay W01.", days: 1 })
+  expect for_factory([first, visit_on(2, 4, [])]) fails NamesInterviewee { worker: "W01", .. }
+
+  second = visit_on(2, 4, exits_seen(:compliance, "Cutting"))
+  expect lines_on(each_report([first, second]), "exits")[1..] == ["Progress: resolved"]
+
+  locked = visit_on(3, 1, exits_seen(:violation, "Cutting"))
+  third = with_remedy(locked, "exits", Remedy { action: "Unlock it.", days: 1 })
+  expect lines_on(each_report([first, second, third]), "exits")[1..]
+    == ["Progress: recurred", "Action: Unlock it.", "Due: 2027-03-02"]
+}
+
+test "a department that was renamed has to be rechecked under its old name" {
+  var later = visit_on(2, 4, exits_seen(:compliance, "Cutting room"))
+  later.departments[1].name = "Cutting room"
+  expect lines_on(each_report([Form.parse(example), later]), "exits")
+    .has("Progress: not rechecked, open since 2027-01-05")
+  expect for_inspector([Form.parse(example), later])
+    .contains("  Missing: an observation or other document showing compliance in Cutting\n")
+
+  later.departments.push(form.Department { name: "Cutting" })
+  later.evidence += exits_seen(:compliance, "Cutting")
+  expect lines_on(each_report([Form.parse(example), later]), "exits").has("Progress: resolved")
+}
+
+test "a department that lacks both an observation and an answer is in both lists" {
+  evidence = exits_seen(:violation, "Cutting") + answers("exits", :compliance, ["W09"])
+  expect for_inspector([visit_on(1, 5, evidence), visit_on(2, 4, [])]).contains(
+    "  Missing: an observation or other document showing compliance in Cutting; "
+      + "answers from at least 1 worker; an answer from Cutting\n"
+  )
+}
+
+test "the factory's carried rating goes by the minimum of the visit that gave it" {
+  evidence = answers("overtime", :violation, ["W01", "W02", "W03", "W09", "W10", "W11"])
+    + answers("overtime", :compliance, ["W04", "W05", "W06", "W07", "W08", "W12", "W13", "W14"])
+  var first = visit_on(1, 5, evidence), later = visit_on(2, 4, [])
+  (then, now, carried) = each((3, 4, "high"), (4, 3, "at least medium"))
+  first.minimum_group = then
+  later.minimum_group = now
+  expect lines_on(for_inspector([first, later]), "overtime").has("Carried rating: high")
+
+  told = for_factory([first, later])
+  expect lines_on(told, "overtime").has("Carried rating: {carried}")
+  expect told.starts_with("FACTORY REPORT\nWorkers are counted only where at least {now} reported")
+}
+
+test "signs at two visits don't add up to establish an issue" {
+  seen = Entry { question: "age", source: :observation, department: "Sewing", shows: :violation }
+  documented = Entry { ..seen, source: :other_document }
+  report = each_report([visit_on(1, 5, [seen]), visit_on(2, 4, [documented])])
+  expect report.contains("legal age?\n  Finding: suspected")
+  expect lines_on(report, "age") == ["Rating: follow up"]
+  expect report.contains("Open issues: 0 (0 overdue)\n")
+}
