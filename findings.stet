@@ -14,6 +14,7 @@ import ./src/history
 import ./src/inspection
 import ./src/inspector_report
 import ./src/progress
+import ./src/ratings
 import ./src/recheck
 import ./src/remedy
 import ./src/verdict
@@ -54,7 +55,7 @@ pub type History = history.History
 pub type Refusal = history.Refusal
 pub type Standing = progress.Standing
 pub type UnlistedIssue = history.UnlistedIssue
-pub type CarriedRating = progress.CarriedRating
+pub type CarriedRating = ratings.CarriedRating
 pub type Progress = progress.Progress
 pub type Need = recheck.Need
 

@@ -1,8 +1,8 @@
 // The protected report for management. Its types have no place for evidence, notes or identifiers.
 import time
-import ./disclosure { Breakdown, each_row_shows_a_department }
+import ./disclosure { Breakdown }
 import ./evidence { Headcount, source_shows }
-import ./factory_verdict { FactoryVerdict, are_true_of, is_true_of, overall, rank }
+import ./factory_verdict { Disclosed, FactoryVerdict, are_true_of, is_true_of, overall, rank }
 import ./following { inspectors_ratings }
 import ./form { GroupSize }
 import ./history { History, UnlistedIssue }
@@ -53,9 +53,7 @@ internal fn Finding.of(
 ) -> Finding {
   claim result.verdict.is_true_of(issue.verdict())
 
-  workers = Breakdown.of(issue.evidence, minimum)
-  proof if workers is some(shown) { each_row_shows_a_department(shown, issue.evidence) }
-  found = FactoryVerdict.of(issue, workers?.groups.size else 0)
+  Disclosed { verdict: found, workers } = Disclosed.of(issue, minimum)
   Finding {
     id: issue.id,
     question: issue.question,

@@ -3,7 +3,9 @@
 // The inspector's scope depends on which departments the workers who spoke are in, so it can give
 // away an answer that the counts keep hidden.
 import ./counting { count_different, more_names_count_more }
+import ./disclosure { Breakdown, each_row_shows_a_department }
 import ./evidence { Evidence, Tally, count_departments, places }
+import ./form { GroupSize }
 import ./inspection { Issue }
 import ./verdict { Rating, StatedRating, Status, Verdict, enough_workers, judge, worst }
 
@@ -78,6 +80,17 @@ internal fn FactoryVerdict.of(issue: Issue, rows: Size) -> FactoryVerdict {
     is_widespread,
     rating: if may_be_worse { :at_least(found.rating) } else { :exactly(found.rating) },
   }
+}
+
+// The verdict and the counts are decided together, since the scope can depend on the rows shown.
+pub data Disclosed { verdict: FactoryVerdict, workers: Breakdown? }
+
+pub fn Disclosed.of(issue: Issue, minimum: GroupSize) -> Disclosed {
+  claim result.verdict.is_true_of(issue.verdict())
+
+  workers = Breakdown.of(issue.evidence, minimum)
+  proof if workers is some(shown) { each_row_shows_a_department(shown, issue.evidence) }
+  Disclosed { verdict: FactoryVerdict.of(issue, workers?.groups.size else 0), workers }
 }
 
 fn if_widespread(stated: StatedRating) -> Rating {

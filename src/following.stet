@@ -7,6 +7,7 @@ import ./form { Form }
 import ./history { UnlistedIssue }
 import ./inspection { Inspection, Issue }
 import ./progress { Sighting, Standing }
+import ./ratings { CarriedRating, Ratings, carried_or, no_findings }
 import ./reading { are_issues_of, is_valid, same_name }
 import ./recheck { Need }
 import ./remedy { Order }
@@ -129,11 +130,32 @@ pub proof fn one_more_visit(trail: [Sighting], at: Int) {
 }
 
 // True if `carried` is the worst of the earlier ratings, or is none as no earlier one was worse.
-pub spec fn is_carried(carried: StatedRating?, earlier: [StatedRating], now: StatedRating) -> Bool {
+spec fn is_carried(carried: StatedRating?, earlier: [StatedRating], now: StatedRating) -> Bool {
   worst = carried else return every rating in earlier { rank(rating) <= rank(now) }
   earlier.has(worst)
     and rank(worst) > rank(now)
     and every rating in earlier { rank(rating) <= rank(worst) }
+}
+
+// True if each reader carries the worst of their own earlier ratings, just when that is worse than
+// their latest.
+pub spec fn is_carried_from(carried: CarriedRating?, earlier: [Ratings], latest: Ratings) -> Bool {
+  is_carried(
+    (carried?.for_inspector).map(rating => StatedRating.exactly(rating)),
+    earlier.map(then => StatedRating.exactly(then.for_inspector)),
+    :exactly(latest.for_inspector),
+  ) and is_carried(carried?.for_factory, earlier.map(then => then.for_factory), latest.for_factory)
+}
+
+pub spec fn ratings_at(open: [Sighting]) -> [Ratings] {
+  open.map(then => Ratings.of(then.issue, then.minimum))
+}
+
+// True if each reader's rating is as bad as any that they were given at these visits.
+pub spec fn is_no_better(now: Ratings, open: [Sighting]) -> Bool {
+  every then in open {
+    if Ratings.of(then.issue, then.minimum) returns was { now.are_as_bad_as(was) }
+  }
 }
 
 pub spec fn inspectors_ratings(
@@ -143,7 +165,7 @@ pub spec fn inspectors_ratings(
 ) -> [Rating] {
   issues.map(issue => issue.verdict().rating)
     + (standings + unlisted.map(issue => issue.standing)).map(
-      standing => standing.carried?.for_inspector else :no_finding
+      standing => carried_or(no_findings, standing.carried).for_inspector
     )
 }
 

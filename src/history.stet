@@ -1,11 +1,13 @@
 // The visits to one factory, in order of date.
 import time
-import ./factory_report { Finding }
-import ./following { are_sightings_at, go_together, is_visit_of, open_after, resolves, trail_of }
+import ./following {
+  are_sightings_at, go_together, is_no_better, is_visit_of, open_after, resolves, trail_of,
+}
 import ./form { Form }
 import ./inspection { Inspection, Issue, Problem }
 import ./names { NameKey }
-import ./progress { Case, Sighting, Standing, is_no_better }
+import ./progress { Case, Sighting, Standing }
+import ./ratings { Ratings, carried_or, no_findings }
 import ./reading { same_name }
 
 // A report is on the latest visit, in the light of the earlier ones.
@@ -126,14 +128,14 @@ pub fn History.standings(self) -> List<Standing> {
 
   claim every at, issue in @latest.issues {
     open = open_after(trail_of(issue.id, @sightings()))
-    if not resolves(issue, open) and Finding.of(issue, @latest.minimum_group) returns finding {
-      is_no_better(result[at].carried, finding.verdict.rating, issue.verdict().rating, open)
+    if not resolves(issue, open) and Ratings.of(issue, @latest.minimum_group) returns latest {
+      is_no_better(carried_or(latest, result[at].carried), open)
     }
   }
 
   claim every at, issue in @latest.issues {
-    if Finding.of(issue, @latest.minimum_group) returns finding {
-      result[at].is_true_beside(finding.verdict.rating, issue.verdict().rating)
+    if Ratings.of(issue, @latest.minimum_group) returns latest {
+      result[at].is_true_beside(latest.for_factory, latest.for_inspector)
     }
   }
 
@@ -187,9 +189,7 @@ pub fn History.unlisted(self) -> List<UnlistedIssue> {
 
   claim every issue in result {
     is_no_better(
-      issue.standing.carried,
-      :exactly(:no_finding),
-      :no_finding,
+      carried_or(no_findings, issue.standing.carried),
       open_after(trail_of(issue.id, @sightings())),
     )
   }

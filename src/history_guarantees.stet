@@ -12,7 +12,8 @@ import ./form { GroupSize }
 import ./guarantees { repeats_and_clean_records_change_nothing }
 import ./history { History }
 import ./inspection { Issue }
-import ./progress { Case, Ratings, Sighting }
+import ./progress { Case, Sighting }
+import ./ratings { Ratings, carried_or, no_findings }
 import ./reading { same_name }
 import ./recheck { Need }
 import ./remedy { Order }
@@ -134,7 +135,9 @@ pub proof fn no_visit_improves_the_inspectors_overall_rating(visits: History, th
   claim if visits.standings() returns standings
       and visits.unlisted() returns unlisted
       and Ratings.of(then.issue, then.minimum) returns was {
-    any rating in inspectors_ratings(issues, standings, unlisted) { Int(rating) >= Int(was.found) }
+    any rating in inspectors_ratings(issues, standings, unlisted) {
+      Int(rating) >= Int(was.for_inspector)
+    }
   }
 
   // Either the latest form lists the issue, or it's among the unlisted ones.
@@ -145,18 +148,13 @@ pub proof fn no_visit_improves_the_inspectors_overall_rating(visits: History, th
     if issues.find_where(issue => same_name(issue.id, then.issue.id)) is some(at) {
       prove trail_of(issues[at].id, visits.sightings())
         == trail_of(then.issue.id, visits.sightings())
-      prove max(
-        Int(issues[at].verdict().rating),
-        Int(standings[at].carried?.for_inspector else :no_finding),
-      ) >= Int(was.found)
-      prove max(Int(ratings[at]), Int(ratings[issues.size + at])) >= Int(was.found)
+      prove max(Int(ratings[at]), Int(ratings[issues.size + at])) >= Int(was.for_inspector)
     } else {
       prove any issue in unlisted { same_name(issue.id, then.issue.id) }
       if unlisted.find_where(issue => same_name(issue.id, then.issue.id)) is some(at) {
         prove trail_of(unlisted[at].id, visits.sightings())
           == trail_of(then.issue.id, visits.sightings())
-        prove Int(unlisted[at].standing.carried?.for_inspector else :no_finding) >= Int(was.found)
-        prove Int(ratings[2 * issues.size + at]) >= Int(was.found)
+        prove Int(ratings[2 * issues.size + at]) >= Int(was.for_inspector)
       }
     }
   }
@@ -169,7 +167,9 @@ proof fn an_open_issue_is_covered(visits: History, then: Sighting, overall: Stat
   require visits.standings() returns _, visits.unlisted() returns _
   require covers(overall, visits.latest, visits.standings(), visits.unlisted())
 
-  claim if Ratings.of(then.issue, then.minimum) returns was { rank(overall) >= rank(was.told) }
+  claim if Ratings.of(then.issue, then.minimum) returns was {
+    rank(overall) >= rank(was.for_factory)
+  }
 
   if Ratings.of(then.issue, then.minimum) returns was {
     if issues.find_where(issue => same_name(issue.id, then.issue.id)) is some(at) {
@@ -177,14 +177,14 @@ proof fn an_open_issue_is_covered(visits: History, then: Sighting, overall: Stat
         == trail_of(then.issue.id, visits.sightings())
       finding = Finding.of(issues[at], visits.latest.minimum_group)
       prove max(rank(finding.verdict.rating), rank(visits.standings()[at].for_factory().rating()))
-        >= rank(was.told)
+        >= rank(was.for_factory)
     } else {
       unlisted = visits.unlisted()
       prove any issue in unlisted { same_name(issue.id, then.issue.id) }
       if unlisted.find_where(issue => same_name(issue.id, then.issue.id)) is some(at) {
         prove trail_of(unlisted[at].id, visits.sightings())
           == trail_of(then.issue.id, visits.sightings())
-        prove rank(unlisted[at].standing.for_factory().rating()) >= rank(was.told)
+        prove rank(unlisted[at].standing.for_factory().rating()) >= rank(was.for_factory)
       }
     }
   }
@@ -195,7 +195,7 @@ pub proof fn no_visit_improves_the_factorys_overall_rating(visits: History, then
 
   claim if FactoryReport.of_history(visits) returns report
       and Ratings.of(then.issue, then.minimum) returns was {
-    rank(report.overall_rating()) >= rank(was.told)
+    rank(report.overall_rating()) >= rank(was.for_factory)
   }
 
   if FactoryReport.of_history(visits) returns report {

@@ -30,7 +30,9 @@ pub fn render_history(visits: History) -> Text {
   unlisted = visits.unlisted()
   follow_ups = standings.map(standing => standing.for_inspector())
     + unlisted.map(issue => issue.standing.for_inspector())
-  carried = follow_ups.map(found => found.rating().lowest())
+  carried = (standings + unlisted.map(issue => issue.standing)).map(
+    standing => standing.carried?.for_inspector else :no_finding
+  )
   ratings = verdicts.map(found => found.rating) + carried
   prove ratings == inspectors_ratings(inspected.issues, standings, unlisted)
   overall = worst(ratings)

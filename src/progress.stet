@@ -1,17 +1,17 @@
 // Follows one issue from visit to visit.
 import time
 import ./evidence { Evidence }
-import ./factory_report { Finding }
-import ./factory_verdict { FactoryVerdict, are_true_of, is_true_of, overall, rank }
+import ./factory_verdict { is_true_of }
 import ./following {
-  are_merged_from, establishes, is_carried, is_met, is_needed, is_needed_by_any, one_more_visit,
-  open_after, ordered_by, orders_given, resolves, status_of,
+  are_merged_from, establishes, is_carried_from, is_met, is_needed_by_any, is_no_better,
+  one_more_visit, open_after, ordered_by, orders_given, ratings_at, resolves, status_of,
 }
 import ./form { GroupSize }
 import ./inspection { Issue }
+import ./ratings { CarriedRating, Ratings, carried_or, no_findings }
 import ./recheck { Need, needs_of, unmet }
 import ./remedy { Order, merge_orders }
-import ./verdict { Rating, StatedRating, worst }
+import ./verdict { Rating, StatedRating }
 
 // An issue as one visit found it. `position` is its place among that form's questions.
 pub data Sighting { issue: read Issue, date: time.Date, minimum: GroupSize, position: Int = 0 }
@@ -23,33 +23,6 @@ pub type Progress =
   | signs_remain(since: time.Date)
   | not_rechecked(since: time.Date)
   | resolved
-
-// The worst rating that each reader has been given since the issue opened, if it's worse than their
-// latest. Each goes by their own ratings, since even a fall in the inspector's could show who
-// spoke.
-pub type CarriedRating {
-  pub readonly for_inspector: Rating?,
-  pub readonly for_factory: StatedRating?,
-}
-  claim if @for_factory is some(told) and @for_inspector is some(found) { is_true_of(told, found) }
-
-// What each reader is given at one visit.
-internal type Ratings { pub readonly found: Rating, pub readonly told: StatedRating }
-
-const unrated = Ratings { found: :no_finding, told: :exactly(:no_finding) }
-
-internal fn Ratings.of(issue: Issue, minimum: GroupSize) -> Ratings {
-  claim result.found == issue.verdict().rating and is_true_of(result.told, result.found)
-  claim if Finding.of(issue, minimum) returns finding { result.told == finding.verdict.rating }
-
-  found = issue.verdict().rating
-
-  // This only saves time. Rows are slow to count, and can only raise a rating to the inspector's.
-  without_rows = FactoryVerdict.of(issue, 0).rating
-  if without_rows.lowest() == found { return Ratings { found, told: without_rows } }
-
-  Ratings { found, told: Finding.of(issue, minimum).verdict.rating }
-}
 
 // Where an issue stands at the latest visit. It has no progress if it wasn't open before that
 // visit, and isn't now.
@@ -84,11 +57,9 @@ pub spec fn FollowUp.is_true_of(self, found: FollowUp) -> Bool {
 // Given each reader's latest rating, this is true if the factory's worst is true of the
 // inspector's.
 pub spec fn Standing.is_true_beside(self, told: StatedRating, found: Rating) -> Bool {
-  worst_told = @carried?.for_factory else told
-  worst_found = @carried?.for_inspector else found
-  is_true_of(worst_told, worst_found)
-    and rank(worst_told) >= rank(told)
-    and Int(worst_found) >= Int(found)
+  latest = Ratings { for_inspector: found, for_factory: told }
+  worst = carried_or(latest, @carried)
+  worst.agree() and worst.are_as_bad_as(latest)
 }
 
 pub fn Standing.for_inspector(self) -> FollowUp {
@@ -161,61 +132,30 @@ pub fn Case.of(trail: [Sighting]) -> Case {
   Case { open, needs: needs.keys(), ordered, was_resolved }
 }
 
-// True if each reader's latest rating, or their carried one, is as bad as any at these visits.
-pub spec fn is_no_better(
-  carried: CarriedRating?,
-  told: StatedRating,
-  found: Rating,
-  open: [Sighting],
-) -> Bool {
-  every then in open {
-    if Ratings.of(then.issue, then.minimum) returns was {
-      max(rank(told), rank(carried?.for_factory else :exactly(:no_finding))) >= rank(was.told)
-        and max(Int(found), Int(carried?.for_inspector else :no_finding)) >= Int(was.found)
-    }
-  }
+fn Case.carried_past(self, latest: Ratings) -> CarriedRating? {
+  proved require latest.agree()
+
+  claim is_carried_from(result, ratings_at(@open), latest)
+  claim is_no_better(carried_or(latest, result), @open)
+  claim carried_or(latest, result).agree()
+
+  CarriedRating.of(@open.map(seen => Ratings.of(seen.issue, seen.minimum)), latest)
 }
 
-// Pass the latest ratings if the issue is established again. Any others are milder than those that
-// it opened with.
-fn Case.carried(self, now: Ratings = unrated) -> CarriedRating? {
-  proved require is_true_of(now.told, now.found)
-
-  claim is_carried_from(result, @open, now)
-  claim is_no_better(result, now.told, now.found, @open)
-  claim is_true_of(result?.for_factory else now.told, result?.for_inspector else now.found)
-
-  given = @open.map(seen => Ratings.of(seen.issue, seen.minimum)) + [now]
-  found = worst(given.map(ratings => ratings.found))
-  told = overall(given.map(ratings => ratings.told))
-  prove are_true_of(given.map(ratings => ratings.told), given.map(ratings => ratings.found))
-  prove is_true_of(told, found)
-  if found == now.found and told == now.told { return none }
-
-  CarriedRating {
-    for_inspector: if found == now.found { none } else { found },
-    for_factory: if told == now.told { none } else { told },
-  }
-}
-
-// Pass the latest visit's order if it establishes the issue.
-fn Case.orders(self, latest: Order? = none) -> List<Order> {
+// A visit that establishes the issue adds its order, if its question has a remedy.
+fn Case.orders_with(self, latest: Order?) -> List<Order> {
   merge_orders(if latest is some(order) { @ordered + [order] } else { @ordered })
 }
 
-fn Case.not_rechecked(self, since: time.Date, take missing: List<Need>) -> Standing {
-  Standing { progress: :not_rechecked(since), missing, carried: @carried(), orders: @orders() }
-}
-
-// True if each reader is given the worst rating that they were at these visits, just when that is
-// worse than their latest.
-spec fn is_carried_from(carried: CarriedRating?, open: [Sighting], now: Ratings) -> Bool {
-  earlier = open.map(then => Ratings.of(then.issue, then.minimum))
-  is_carried(
-    (carried?.for_inspector).map(rating => StatedRating.exactly(rating)),
-    earlier.map(then => StatedRating.exactly(then.found)),
-    :exactly(now.found),
-  ) and is_carried(carried?.for_factory, earlier.map(then => then.told), now.told)
+// The issue stays open, though the latest visit doesn't establish it. So that visit orders nothing,
+// and any rating that it gives is milder than those that the issue opened with.
+fn Case.not_established(self, progress: Progress, take missing: List<Need>) -> Standing {
+  Standing {
+    progress,
+    missing,
+    carried: @carried_past(no_findings),
+    orders: merge_orders(@ordered),
+  }
 }
 
 pub fn Case.standing(self, now: Issue, minimum: GroupSize) -> Standing {
@@ -236,16 +176,18 @@ pub fn Case.standing(self, now: Issue, minimum: GroupSize) -> Standing {
   claim if not stays_open {
     result.carried is none
   } else if found == :established {
-    is_carried_from(result.carried, @open, Ratings.of(now, minimum))
+    is_carried_from(result.carried, ratings_at(@open), Ratings.of(now, minimum))
   } else {
-    is_carried_from(result.carried, @open, unrated)
+    is_carried_from(result.carried, ratings_at(@open), no_findings)
   }
 
-  claim if stays_open and Finding.of(now, minimum) returns finding {
-    is_no_better(result.carried, finding.verdict.rating, now.verdict().rating, @open)
+  claim if stays_open and Ratings.of(now, minimum) returns latest {
+    is_no_better(carried_or(latest, result.carried), @open)
   }
 
-  claim if Ratings.of(now, minimum) returns given { result.is_true_beside(given.told, given.found) }
+  claim if Ratings.of(now, minimum) returns latest {
+    result.is_true_beside(latest.for_factory, latest.for_inspector)
+  }
 
   claim if found == :established or stays_open {
     are_merged_from(result.orders, orders_given(@open) + ordered_by(now))
@@ -264,27 +206,23 @@ pub fn Case.standing(self, now: Issue, minimum: GroupSize) -> Standing {
   since = @open.first()?.date else {
     if status != :established { return Standing {} }
     progress: Progress = if @was_resolved { :recurred } else { :new }
-    return Standing { progress, orders: @orders(now.order) }
+    return Standing { progress, orders: @orders_with(now.order) }
   }
 
   match status {
     :established => Standing {
       progress: :continuing(since),
-      carried: @carried(Ratings.of(now, minimum)),
-      orders: @orders(now.order),
+      carried: @carried_past(Ratings.of(now, minimum)),
+      orders: @orders_with(now.order),
     }
-    :suspected => Standing {
-      progress: :signs_remain(since),
-      carried: @carried(),
-      orders: @orders(),
-    }
+    :suspected => @not_established(:signs_remain(since), [])
     :unsupported => {
       missing = unmet(@needs, now.evidence)
       prove missing.is_empty() == every need in @needs { is_met(need, now.evidence) }
       if missing.is_empty() {
         Standing { progress: :resolved }
       } else {
-        @not_rechecked(since, missing)
+        @not_established(:not_rechecked(since), missing)
       }
     }
   }
@@ -294,13 +232,13 @@ pub fn Case.standing(self, now: Issue, minimum: GroupSize) -> Standing {
 pub fn Case.standing_if_unlisted(self) -> Standing {
   claim if not @open.is_empty() {
     result.progress == :not_rechecked(@open[0].date)
-      and is_carried_from(result.carried, @open, unrated)
+      and is_carried_from(result.carried, ratings_at(@open), no_findings)
       and are_merged_from(result.orders, orders_given(@open))
   }
 
-  claim is_no_better(result.carried, :exactly(:no_finding), :no_finding, @open)
+  claim is_no_better(carried_or(no_findings, result.carried), @open)
   claim result.is_true_beside(:exactly(:no_finding), :no_finding)
 
   since = @open.first()?.date else return Standing {}
-  @not_rechecked(since, unmet(@needs, []))
+  @not_established(:not_rechecked(since), unmet(@needs, []))
 }
