@@ -8,12 +8,10 @@ import ./form { GroupSize }
 import ./history { History, UnlistedIssue }
 import ./inspection { Inspection, Issue }
 import ./names
+import ./phrases { Piece, printed }
 import ./progress { FollowUp, Standing }
-import ./verdict { Scope, StatedRating, worst }
-import ./wording {
-  Piece, heading, open_issues_line, outstanding_lines, printed, progress_line, share, summary,
-  title,
-}
+import ./verdict { StatedRating, worst }
+import ./wording { Heading, Occasion, share, title }
 
 pub data Finding {
   id: Text,
@@ -259,7 +257,9 @@ fn FactoryReport.follow_ups(self) -> List<FollowUp> {
 }
 
 fn FactoryReport.ratings(self) -> List<StatedRating> {
-  @findings.map(finding => finding.verdict.rating) + @follow_ups().map(found => found.rating())
+  carried = @findings.map(finding => finding.follow_up.rating())
+    + @unlisted.map(finding => finding.follow_up.rating())
+  @findings.map(finding => finding.verdict.rating) + carried
 }
 
 pub fn FactoryReport.overall_rating(self) -> StatedRating { overall(@ratings()) }
@@ -272,46 +272,57 @@ pub fn FactoryReport.render(self) -> Text {
 }
 
 fn FactoryReport.pieces(self) -> List<Piece> {
-  var pieces: List<Piece> = [:own(:factory_title), :own(:minimum_opening), :number(@minimum_group)]
-  pieces += [:own(:minimum_middle), :number(@minimum_group), :own(:minimum_closing)]
-  pieces += [:own(:no_count), :own(:no_scope), :own(:line)]
-  statuses = @findings.map(finding => finding.verdict.status)
-  unexamined = @findings.count(finding => not finding.is_examined)
-  pieces += summary(@factory, @date, statuses, unexamined, @overall_rating())
-  if @has_earlier_visits { pieces += open_issues_line(@follow_ups(), @date) }
-  for finding in @findings {
-    pieces += finding.pieces(@follow_up_lines(finding.follow_up))
+  occasion = Occasion { factory: @factory, date: @date, has_earlier_visits: @has_earlier_visits }
+  headings = @findings.map(finding => finding.heading())
+  var pieces = preface(@minimum_group)
+  pieces += occasion.summary(headings, @follow_ups(), @overall_rating())
+  for at, finding in @findings {
+    pieces += headings[at].pieces()
+    pieces += follow_up_lines(finding.follow_up, occasion)
+    finding.add_evidence_lines(edit pieces)
   }
 
   for finding in @unlisted {
-    pieces += title(finding.id, finding.question) + @follow_up_lines(finding.follow_up)
+    pieces += title(finding.id, finding.question) + follow_up_lines(finding.follow_up, occasion)
   }
 
   pieces
 }
 
-fn FactoryReport.follow_up_lines(self, follow_up: FollowUp) -> List<Piece> {
-  lines = outstanding_lines(follow_up, @date)
-  if @has_earlier_visits { progress_line(follow_up) + lines } else { lines }
+fn preface(minimum: GroupSize) -> List<Piece> {
+  var pieces: List<Piece> = [:to_factory(:title), :to_factory(:minimum_opening), :number(minimum)]
+  pieces += [:to_factory(:minimum_middle), :number(minimum), :to_factory(:minimum_closing)]
+  pieces + [:to_factory(:no_count), :to_factory(:no_scope), :own(:line)]
 }
 
-fn Finding.pieces(self, follow_up_lines: [Piece]) -> List<Piece> {
-  scope: Scope? = if @verdict.is_widespread { :widespread } else { none }
-  var pieces = heading(@id, @question, @verdict.status, scope, @verdict.rating) + follow_up_lines
-  if not @is_examined { pieces += [:own(:indent), :own(:no_evidence)] }
-  if @records_disagree { pieces += [:own(:indent), :own(:records_disagree)] }
+fn Finding.heading(self) -> Heading {
+  Heading {
+    id: @id,
+    question: @question,
+    status: @verdict.status,
+    scope: if @verdict.is_widespread { :widespread } else { none },
+    rating: @verdict.rating,
+    is_examined: @is_examined,
+  }
+}
 
-  shown = @workers else return pieces
-  pieces += count_line(:own(:reporting), shown.total)
+fn follow_up_lines(follow_up: FollowUp, occasion: Occasion) -> List<Piece> {
+  occasion.progress_line(follow_up) + occasion.outstanding_lines(follow_up)
+}
+
+fn Finding.add_evidence_lines(self, edit pieces: List<Piece>) {
+  if not @is_examined { pieces += [:own(:indent), :own(:no_evidence)] }
+  if @records_disagree { pieces += [:own(:indent), :to_factory(:records_disagree)] }
+
+  shown = @workers else return
+  pieces += count_line(:to_factory(:reporting), shown.total)
   for group in shown.groups {
-    label: Piece = if group.department is some(name) { :entered(name) } else { :own(:pool) }
+    label: Piece = if group.department is some(name) { :entered(name) } else { :to_factory(:pool) }
     pieces.push(:own(:indent))
     pieces += count_line(label, group.workers)
   }
-
-  pieces
 }
 
 fn count_line(label: Piece, workers: Headcount) -> List<Piece> {
-  [Piece.own(:indent), label, :own(:colon)] + share(workers) + [Piece.own(:line)]
+  [Piece.own(:indent), label, :to_factory(:colon)] + share(workers) + [Piece.own(:line)]
 }

@@ -12,7 +12,7 @@ import ./reading { are_issues_of, is_valid, same_name }
 import ./recheck { Need }
 import ./remedy { Order }
 import ./verdict { Rating, StatedRating, Status, is_established }
-import ./wording { one_line }
+import ./phrases { one_line }
 
 pub spec fn answering(items: [Evidence]) -> Int {
   count_different(speakers(items, :violation)) + count_different(deniers(items))
@@ -158,15 +158,18 @@ pub spec fn is_no_better(now: Ratings, open: [Sighting]) -> Bool {
   }
 }
 
+spec fn inspectors_carried(standing: Standing) -> Rating {
+  carried_or(no_findings, standing.carried).for_inspector
+}
+
 pub spec fn inspectors_ratings(
   issues: [Issue],
   standings: [Standing],
   unlisted: [UnlistedIssue],
 ) -> [Rating] {
-  issues.map(issue => issue.verdict().rating)
-    + (standings + unlisted.map(issue => issue.standing)).map(
-      standing => carried_or(no_findings, standing.carried).for_inspector
-    )
+  issues.map(issue => issue.verdict().rating) + (
+    standings.map(inspectors_carried) + unlisted.map(issue => inspectors_carried(issue.standing))
+  )
 }
 
 // A visit orders nothing unless it establishes the issue.

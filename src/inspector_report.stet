@@ -3,71 +3,94 @@ import ./evidence {
   Evidence, Source, Tally, by_department, count_workers, source_shows, workers_saying,
 }
 import ./following { inspectors_ratings }
-import ./history { History }
+import ./history { History, UnlistedIssue }
 import ./inspection { Inspection, Issue }
 import ./names
-import ./progress { Standing }
+import ./phrases { one_line, printed }
+import ./progress { FollowUp, Standing }
 import ./recheck { Need }
-import ./verdict { EstablishedWhen, Verdict, WidespreadWhen, worst }
-import ./wording {
-  heading, one_line, open_issues_line, outstanding_lines, printed, progress_line, share, summary,
-  title,
+import ./verdict { EstablishedWhen, Rating, Verdict, WidespreadWhen, worst }
+import ./wording { Heading, Occasion, share, title }
+
+// What the report concludes. There's a verdict and a standing for each of the latest visit's
+// issues.
+data Conclusions {
+  verdicts: List<Verdict>,
+  standings: List<Standing>,
+  unlisted: List<UnlistedIssue>,
+  overall: Rating,
 }
+
+fn Conclusions.of(visits: History) -> Conclusions {
+  claim result.overall
+    == worst(inspectors_ratings(visits.latest.issues, visits.standings(), visits.unlisted()))
+
+  verdicts = visits.latest.issues.map(issue => issue.verdict())
+  standings = visits.standings()
+  unlisted = visits.unlisted()
+  carried = standings.map(carried_rating) + unlisted.map(issue => carried_rating(issue.standing))
+  ratings = verdicts.map(found => found.rating) + carried
+  prove ratings == inspectors_ratings(visits.latest.issues, standings, unlisted)
+  Conclusions { verdicts, standings, unlisted, overall: worst(ratings) }
+}
+
+fn carried_rating(standing: Standing) -> Rating { standing.carried?.for_inspector else :no_finding }
+
+fn Conclusions.follow_ups(self) -> List<FollowUp> {
+  @standings.map(standing => standing.for_inspector())
+    + @unlisted.map(issue => issue.standing.for_inspector())
+}
+
+const preface =
+  "INSPECTOR'S REPORT\nConfidential: this identifies workers. Never give it to the factory.\n\n"
 
 pub fn render(take inspected: Inspection) -> Text { render_history(History.of_one(inspected)) }
 
 pub fn render_history(visits: History) -> Text {
-  claim before summary(_, _, _, _, given) {
+  claim before Occasion.summary(_, _, _, given) {
     given == :exactly(
       worst(inspectors_ratings(visits.latest.issues, visits.standings(), visits.unlisted()))
     )
   }
 
-  inspected = visits.latest
-  verdicts = inspected.issues.map(issue => issue.verdict())
-  statuses = verdicts.map(found => found.status)
-  standings = visits.standings()
-  unlisted = visits.unlisted()
-  follow_ups = standings.map(standing => standing.for_inspector())
-    + unlisted.map(issue => issue.standing.for_inspector())
-  carried = (standings + unlisted.map(issue => issue.standing)).map(
-    standing => standing.carried?.for_inspector else :no_finding
-  )
-  ratings = verdicts.map(found => found.rating) + carried
-  prove ratings == inspectors_ratings(inspected.issues, standings, unlisted)
-  overall = worst(ratings)
-  var report =
-    "INSPECTOR'S REPORT\nConfidential: this identifies workers. Never give it to the factory.\n\n"
-  unexamined = inspected.issues.count(issue => issue.evidence.is_empty())
-  report += printed(
-    summary(inspected.factory, inspected.date, statuses, unexamined, :exactly(overall))
-  )
-  if visits.has_several() {
-    report += printed(open_issues_line(follow_ups, inspected.date))
-  }
-
-  for at, issue in inspected.issues {
-    Verdict { status, scope, rating } = verdicts[at]
-    report += printed(heading(issue.id, issue.question, status, scope, :exactly(rating)))
-    report += render_standing(standings[at], visits)
+  Inspection { factory, date, issues, .. } = visits.latest
+  occasion = Occasion { factory, date, has_earlier_visits: visits.has_several() }
+  found = Conclusions.of(visits)
+  headings = List.filled_by(issues.size, at => heading(issues[at], found.verdicts[at]))
+  var report = Text(preface)
+  report += printed(occasion.summary(headings, found.follow_ups(), :exactly(found.overall)))
+  for at, issue in issues {
+    report += printed(headings[at].pieces())
+    report += render_standing(found.standings[at], occasion)
     report += render_evidence(issue)
   }
 
-  for issue in unlisted {
-    report += printed(title(issue.id, issue.question)) + render_standing(issue.standing, visits)
+  for issue in found.unlisted {
+    report += printed(title(issue.id, issue.question)) + render_standing(issue.standing, occasion)
   }
 
   report
 }
 
-fn render_standing(standing: Standing, visits: History) -> Text {
+fn heading(issue: Issue, found: Verdict) -> Heading {
+  Heading {
+    id: issue.id,
+    question: issue.question,
+    status: found.status,
+    scope: found.scope,
+    rating: :exactly(found.rating),
+    is_examined: not issue.evidence.is_empty(),
+  }
+}
+
+fn render_standing(standing: Standing, occasion: Occasion) -> Text {
   follow_up = standing.for_inspector()
-  var lines = if visits.has_several() { printed(progress_line(follow_up)) } else { "" }
+  var lines = printed(occasion.progress_line(follow_up))
   if not standing.missing.is_empty() {
     lines += "  Missing: {describe_missing(standing.missing)}\n"
   }
 
-  lines + printed(outstanding_lines(follow_up, visits.latest.date))
+  lines + printed(occasion.outstanding_lines(follow_up))
 }
 
 // Two visits may have spelled one department in two ways.

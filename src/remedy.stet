@@ -4,7 +4,7 @@ import time
 import unicode
 import ./counting { without_repeats }
 import ./following { are_merged_from, printed_actions }
-import ./wording { one_line }
+import ./phrases { one_line }
 
 fn is_visible(c: Char) -> Bool {
   unicode.is_printable(c) and not c.is_space() and not unicode.is_default_ignorable(c)
