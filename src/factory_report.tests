@@ -1,7 +1,10 @@
 import ./evidence { Evidence }
 import ./form { Form }
 import ./inspector_report
-import ./samples { denies, exhibit, form_with, interviews, reports }
+import ./samples {
+  boiler_room_kept_quiet, boiler_room_spoke, denies, exhibit, form_with, interviews, reports,
+  survey, with_boiler,
+}
 
 fn report_on(entered: Form) -> Text { FactoryReport.of(Inspection.of(entered)).render() }
 
@@ -116,25 +119,8 @@ test "no two rows read alike, even if a department is named after one" {
   }
 }
 
-// Workers W01 and up are dealt to the departments in turn. All answer, and those numbered report.
-fn survey(departments: [(Text, Int)], reporting: [Int]) -> Form {
-  var items = List<Evidence>()
-  for (name, size) in departments {
-    for _ in 0..size {
-      number = items.size + 1
-      id = "W{number.zero_pad(2)}"
-      items.push(if reporting.has(number) { reports(id, name) } else { denies(id, name) })
-    }
-  }
-
-  form_with(items)
-}
-
-const with_boiler: List<(Text, Int)> = [("Sewing", 10), ("Boiler", 1)]
-
 test "the scope doesn't show whether a department's only worker spoke" {
-  expect report_on(survey(with_boiler, [1, 2, 3, 11]))
-    == report_on(survey(with_boiler, [1, 2, 3, 4]))
+  expect report_on(boiler_room_spoke()) == report_on(boiler_room_kept_quiet())
 }
 
 test "the scope doesn't show that a whole department spoke" {
@@ -157,7 +143,7 @@ fn factory_reads(entered: Form, finding: Str, rating: Str, counts: Str = "") -> 
 }
 
 test "a scope that rests on who spoke is for the inspector alone" {
-  (spoke, kept_quiet) = (survey(with_boiler, [1, 2, 3, 11]), survey(with_boiler, [1, 2, 3, 4]))
+  (spoke, kept_quiet) = (boiler_room_spoke(), boiler_room_kept_quiet())
   expect inspector_reads(spoke, "established, widespread", "high")
   expect inspector_reads(kept_quiet, "established, isolated", "medium")
 

@@ -54,3 +54,23 @@ pub fn form_with(items: [Evidence]) -> Form {
     }),
   }
 }
+
+// Workers W01 and up are dealt to the departments in turn. All answer, and those numbered report.
+pub fn survey(departments: [(Text, Int)], reporting: [Int]) -> Form {
+  var items = List<Evidence>()
+  for (name, size) in departments {
+    for _ in 0..size {
+      number = items.size + 1
+      id = "W{number.zero_pad(2)}"
+      items.push(if reporting.has(number) { reports(id, name) } else { denies(id, name) })
+    }
+  }
+
+  form_with(items)
+}
+
+pub const with_boiler: List<(Text, Int)> = [("Sewing", 10), ("Boiler", 1)]
+
+// The inspector rates these high and medium, but the factory is told "at least medium" of both.
+pub fn boiler_room_spoke() -> Form { survey(with_boiler, [1, 2, 3, 11]) }
+pub fn boiler_room_kept_quiet() -> Form { survey(with_boiler, [1, 2, 3, 4]) }

@@ -6,23 +6,33 @@ import ./form { Entry, Form }
 import ./history { History }
 import ./inspector_report
 import ./remedy { Remedy }
+import ./samples { boiler_room_kept_quiet, boiler_room_spoke, survey, with_boiler }
 
-const example: [u8] = embed "../examples/lotus.json"
+const example_file: [u8] = embed "../examples/lotus.json"
 
-fn january() -> Form {
-  var entered = Form.parse(example)
-  entered.questions[0].remedy = Remedy { action: "Make overtime voluntary.", days: 30 }
-  entered.questions[1].remedy = Remedy { action: "Unlock the east door.", days: 1 }
-  entered.questions[2].remedy = Remedy { action: "Treat members equally.", days: 14 }
+// This is January's visit, with its own evidence. None of its questions has a remedy.
+fn example() -> Form { Form.parse(example_file) }
+
+// The example, on that day of 2027 and with only this evidence.
+fn visit_on(month: time.Month, day: time.Day, evidence: List<Entry>) -> Form {
+  Form { ..example(), date: time.Date { year: 2027, month, day }, evidence }
+}
+
+fn january(evidence: List<Entry>) -> Form { visit_on(1, 5, evidence) }
+fn february(evidence: List<Entry>) -> Form { visit_on(2, 4, evidence) }
+fn march(evidence: List<Entry>) -> Form { visit_on(3, 1, evidence) }
+
+fn Form.with_remedy(self, id: Str, remedy: Remedy) -> Form {
+  var entered = copy self
+  edit question = entered.questions.first_where(listed => listed.id == id) else panic("not listed")
+  question.remedy = remedy
   entered
 }
 
-fn february(evidence: List<Entry>) -> Form {
-  Form { ..january(), date: time.Date { year: 2027, month: 2, day: 4 }, evidence }
-}
-
-fn march(evidence: List<Entry>) -> Form {
-  Form { ..january(), date: time.Date { year: 2027, month: 3, day: 1 }, evidence }
+fn Form.with_usual_remedies(self) -> Form {
+  @with_remedy("overtime", Remedy { action: "Make overtime voluntary.", days: 30 })
+    .with_remedy("exits", Remedy { action: "Unlock the east door.", days: 1 })
+    .with_remedy("union", Remedy { action: "Treat members equally.", days: 14 })
 }
 
 fn answers(question: Str, shows: Stance, workers: [Str]) -> List<Entry> {
@@ -61,14 +71,14 @@ test "with one form, an established issue gains its action and due date, and not
   reader = each(Reader.all)
   overtime = "  Rating: high\n  Action: Make overtime voluntary.\n  Due: 2027-02-04\n"
   exits = "  Rating: critical\n  Action: Unlock the east door.\n  Due: 2027-01-06\n"
-  before = reader.report([Form.parse(example)])
+  before = reader.report([example()])
   expect not before.contains("Progress:") and not before.contains("Open issues:")
-  expect reader.report([january()])
+  expect reader.report([example().with_usual_remedies()])
     == before.replace("  Rating: high\n", overtime).replace("  Rating: critical\n", exits)
 }
 
 test "a remedy of 0 days is due at the visit, and isn't overdue yet" {
-  var entered = january()
+  var entered = example().with_usual_remedies()
   entered.questions[1].remedy = Remedy { action: "Unlock it.", days: 0 }
   expect lines_on(each_report([entered]), "exits")
     == ["Rating: critical", "Action: Unlock it.", "Due: 2027-01-05"]
@@ -86,7 +96,7 @@ fn clean_records() -> List<Entry> {
 }
 
 test "management's records of compliance leave an issue open, with its rating" {
-  forms = [january(), february(clean_records())]
+  forms = [example().with_usual_remedies(), february(clean_records()).with_usual_remedies()]
   report = each_report(forms)
   expect report.contains("""
     Issues: 0 established, 0 suspected, 4 unsupported
@@ -119,11 +129,11 @@ test "management's records of compliance leave an issue open, with its rating" {
 fn all_put_right() -> Form {
   february(
     exits_seen(:compliance, "Cutting") + answers("overtime", :compliance, ["W01", "W09", "W15"])
-  )
+  ).with_usual_remedies()
 }
 
 test "an issue that's rechecked is resolved" {
-  report = each_report([january(), all_put_right()])
+  report = each_report([example().with_usual_remedies(), all_put_right()])
   expect report.contains("Overall rating: no finding\nOpen issues: 0 (0 overdue)\n")
   expect lines_on(report, each("overtime", "exits")) == ["Rating: no finding", "Progress: resolved"]
   expect not report.contains("Missing:")
@@ -145,7 +155,7 @@ test "the inspector alone is told what a recheck lacked" {
       "answers from at least 3 workers; an answer from Boiler room, Cutting, Sewing",
     ),
   )
-  forms = [january(), february(evidence)]
+  forms = [example().with_usual_remedies(), february(evidence).with_usual_remedies()]
   progress = "Progress: not rechecked, open since 2027-01-05"
   expect lines_on(each_report(forms), id).has(progress)
   expect for_inspector(forms).contains("  {progress}\n  Missing: {missing}\n  Carried rating: ")
@@ -158,13 +168,13 @@ fn little_put_right() -> Form {
       + answers("overtime", :compliance, ["W02", "W09"])
       + exits_seen(:violation, "Sewing")
       + answers("union", :violation, ["W01", "W02", "W03"])
-  )
+  ).with_usual_remedies()
   entered.questions[1].remedy = Remedy { action: "Unlock the east door.", days: 60 }
   entered
 }
 
 test "signs remain of one issue, another continues, and a third is new" {
-  report = each_report([january(), little_put_right()])
+  report = each_report([example().with_usual_remedies(), little_put_right()])
   expect report.contains("Open issues: 3 (1 overdue)\n") and not report.contains("Missing:")
   expect lines_on(report, "overtime")[..3] == [
     "Rating: follow up",
@@ -181,7 +191,11 @@ test "signs remain of one issue, another continues, and a third is new" {
 }
 
 test "a resolved issue that comes back has recurred, and has a new due date" {
-  report = each_report([january(), all_put_right(), march(exits_seen(:violation, "Cutting"))])
+  report = each_report([
+    example().with_usual_remedies(),
+    all_put_right(),
+    march(exits_seen(:violation, "Cutting")).with_usual_remedies(),
+  ])
   expect lines_on(report, "exits")[1..]
     == ["Progress: recurred", "Action: Unlock the east door.", "Due: 2027-03-02"]
   expect lines_on(report, "overtime") == ["Rating: no finding"]
@@ -193,27 +207,33 @@ test "every department where a violation was seen since it opened has to be rech
     (sewing, "not rechecked, open since 2027-01-05", "critical\nOpen issues: 3 (3 overdue)"),
     (sewing + exits_seen(:compliance, "Cutting"), "resolved", "high\nOpen issues: 2 (2 overdue)"),
   )
-  report = each_report([january(), little_put_right(), march(evidence)])
+  report = each_report([
+    example().with_usual_remedies(),
+    little_put_right(),
+    march(evidence).with_usual_remedies(),
+  ])
   expect lines_on(report, "exits").has("Progress: {progress}")
   expect report.contains("Overall rating: {summary}\n")
 }
 
 test "a factory, a question and a department match across visits in any spelling" {
-  var later = february(exits_seen(:compliance, "Cutting"))
+  var later = february(exits_seen(:compliance, "Cutting")).with_usual_remedies()
   later.factory = "LOTUS GARMENT CO"
   later.questions[1].id = "EXITS"
   later.departments[1].name = "cutting."
-  expect lines_on(each_report([january(), later]), "EXITS").has("Progress: resolved")
+  expect lines_on(each_report([example().with_usual_remedies(), later]), "EXITS")
+    .has("Progress: resolved")
 }
 
 test "a department that two visits spelled differently is missing once" {
-  var later = february(exits_seen(:violation, "Cutting"))
+  var later = february(exits_seen(:violation, "Cutting")).with_usual_remedies()
   later.departments[1].name = "CUTTING"
-  expect for_inspector([january(), later, march([])]).contains("showing compliance in Cutting\n")
+  expect for_inspector([example().with_usual_remedies(), later, march([]).with_usual_remedies()])
+    .contains("showing compliance in Cutting\n")
 }
 
 test "an open issue stays in both reports when the latest form leaves it out" {
-  forms = [january(), Form { ..february([]), questions: [] }]
+  forms = [example().with_usual_remedies(), Form { ..february([]), questions: [] }]
   summary = """
     Issues: 0 established, 0 suspected, 0 unsupported
     Overall rating: critical
@@ -243,16 +263,11 @@ test "an open issue stays in both reports when the latest form leaves it out" {
   expect for_factory(forms).ends_with(summary + told)
 }
 
-// The visit to the example's factory on that day of 2027. Its questions have no remedies.
-fn visit_on(month: time.Month, day: time.Day, evidence: List<Entry>) -> Form {
-  Form { ..Form.parse(example), date: time.Date { year: 2027, month, day }, evidence }
-}
-
 fn three_report_overtime() -> List<Entry> { answers("overtime", :violation, ["W01", "W02", "W03"]) }
 
 // This finds overtime isolated, as it asks only in Sewing, and it resolves exits.
 fn short_visit() -> Form {
-  visit_on(2, 4, three_report_overtime() + exits_seen(:compliance, "Cutting"))
+  february(three_report_overtime() + exits_seen(:compliance, "Cutting"))
 }
 
 // Overtime was high in January, and is now found to be isolated.
@@ -280,36 +295,36 @@ fn admission() -> Form {
     shows: :violation,
   }
 
-  var entered = visit_on(2, 4, [record] + exits_seen(:compliance, "Cutting"))
+  var entered = february([record] + exits_seen(:compliance, "Cutting"))
   entered.standard.established.admission_suffices = true
   entered
 }
 
 test "neither a short visit nor management's admission reads as an improvement" {
   reader = each(Reader.all)
-  forms = [Form.parse(example), each(short_visit(), admission())]
+  forms = [example(), each(short_visit(), admission())]
   report = reader.report(if each(true, false) { copy forms } else { forms.reversed() })
   expect report.contains("Overall rating: high\nOpen issues: 1 (0 overdue)\n")
   expect report.contains(reader.milder_overtime())
 }
 
 test "an earlier rating that was equal or milder isn't carried" {
-  first = Form.parse(example)
-  again = visit_on(2, 4, first.evidence)
+  first = example()
+  again = february(first.evidence)
   continuing = "Progress: continuing, open since 2027-01-05"
   report = each_report([first, again])
   expect lines_on(report, "overtime") == ["Rating: high", continuing]
   expect lines_on(report, "exits") == ["Rating: critical", continuing]
-  expect lines_on(each_report([visit_on(1, 5, three_report_overtime()), again]), "overtime")
+  expect lines_on(each_report([january(three_report_overtime()), again]), "overtime")
     == ["Rating: high", continuing]
 }
 
 test "an issue that recurs carries nothing from before" {
   (reader, rating) = each((Reader.inspector, "medium"), (Reader.factory, "at least medium"))
   report = reader.report([
-    Form.parse(example),
+    example(),
     short_visit(),
-    visit_on(3, 1, answers("overtime", :compliance, ["W01", "W09", "W15"])),
+    march(answers("overtime", :compliance, ["W01", "W09", "W15"])),
     visit_on(4, 1, three_report_overtime()),
   ])
   expect lines_on(report, "overtime") == ["Rating: {rating}", "Progress: recurred"]
@@ -317,11 +332,11 @@ test "an issue that recurs carries nothing from before" {
 }
 
 test "lowering a question's severity doesn't shed its rating" {
-  var later = visit_on(2, 4, exits_seen(:violation, "Cutting"))
+  var later = february(exits_seen(:violation, "Cutting"))
   later.questions[1].severity = :minor
   later.questions[1].remedy = Remedy { action: "Unlock the east door.", days: 1 }
   (reader, rating) = each((Reader.inspector, "low"), (Reader.factory, "at least low"))
-  report = reader.report([Form.parse(example), later])
+  report = reader.report([example(), later])
   expect report.contains("Overall rating: critical\n")
   expect lines_on(report, "exits") == [
     "Rating: {rating}",
@@ -334,11 +349,11 @@ test "lowering a question's severity doesn't shed its rating" {
 
 test "an issue that isn't established now carries its worst rating, and not its last" {
   (latest, progress) = each(
-    (visit_on(3, 1, []), "not rechecked"),
-    (Form { ..visit_on(3, 1, []), questions: [] }, "not rechecked"),
-    (visit_on(3, 1, answers("overtime", :violation, ["W01"])), "signs remain"),
+    (march([]), "not rechecked"),
+    (Form { ..march([]), questions: [] }, "not rechecked"),
+    (march(answers("overtime", :violation, ["W01"])), "signs remain"),
   )
-  report = each_report([Form.parse(example), short_visit(), latest])
+  report = each_report([example(), short_visit(), latest])
   expect report.contains("Overall rating: high\n")
   expect lines_on(report, "overtime").last_items(2)
     == ["Progress: {progress}, open since 2027-01-05", "Carried rating: high"]
@@ -353,13 +368,13 @@ test "unlisted issues come last, in the order that they opened, with their last 
     answers("overtime", :compliance, ["W01", "W09", "W15"])
       + answers("union", :violation, ["W01", "W02", "W03"])
       + answers("age", :violation, ["W01", "W02", "W03"])
-  )
+  ).with_usual_remedies()
   second.questions.reverse()
   second.questions[2] = form.Question { id: "EXITS", text: "Can all get out?", severity: :minor }
 
-  var third = march([])
+  var third = march([]).with_usual_remedies()
   third.questions = [form.Question { id: "heat", text: "Is it cool?", severity: :minor }]
-  expect titles(each_report([january(), second, third])) == [
+  expect titles(each_report([example().with_usual_remedies(), second, third])) == [
     "[heat] Is it cool?",
     "[EXITS] Can all get out?",
     "[age] Are all workers of legal age?",
@@ -368,13 +383,13 @@ test "unlisted issues come last, in the order that they opened, with their last 
 }
 
 fn january_with_sok_dara() -> Form {
-  var entered = january()
+  var entered = example().with_usual_remedies()
   entered.departments[0].interviewees.push("Sok Dara")
   entered
 }
 
 test "a later question can't name an earlier visit's interviewee" {
-  var later = february([])
+  var later = february([]).with_usual_remedies()
   later.questions[3].text = "Was Sok Dara paid?"
   forms = [january_with_sok_dara(), later]
   expect for_factory(forms) fails NamesInterviewee { worker: "Sok Dara", .. }
@@ -389,7 +404,7 @@ test "an action that names an interviewee stops the factory's version only if it
   if at == 0 {
     expect for_factory([entered]) fails NamesInterviewee { worker: "Sok Dara", .. }
   } else {
-    expect for_factory([entered]) == for_factory([january()])
+    expect for_factory([entered]) == for_factory([example().with_usual_remedies()])
   }
 }
 
@@ -397,62 +412,41 @@ test "an unlisted issue's id, wording and action can't name a later visit's inte
   var later = Form { ..february([]), questions: [] }
   worker = each("Exits", "Emergency", "East")
   later.departments[0].interviewees.push(worker)
-  var first = january()
+  var first = example().with_usual_remedies()
   first.questions[1].text = "Is the emergency door unlocked?"
   expect for_factory([first, later]) fails NamesInterviewee { worker, .. }
 }
 
 test "an action can't forge a line" {
-  var entered = january()
+  var entered = example().with_usual_remedies()
   entered.questions[1].remedy = Remedy { action: "Unlock it.\n  Due: never\u{1b}", days: 1 }
   expect lines_on(each_report([entered]), "exits")[1..]
     == ["Action: Unlock it. Due: never\u{fffd}", "Due: 2027-01-06"]
 }
 
-// Sewing has ten workers, and the boiler room has one. All answer, and these report.
-fn survey(reporting: [Str]) -> Form {
-  workers = List.filled_by(11, n => "W{(n + 1).zero_pad(2)}")
-  var entered = Form.parse(example)
-  entered.departments = [
-    form.Department { name: "Sewing", interviewees: workers[..10] },
-    form.Department { name: "Boiler room", interviewees: workers[10..] },
-  ]
-  entered.questions.truncate(1)
-  entered.evidence = workers.flat_map(
-    id => answers("overtime", if reporting.has(id) { :violation } else { :compliance }, [id])
-  )
-  entered
-}
-
 test "neither a carried rating nor a recheck shows whether a department's only worker spoke" {
-  (spoke, kept_quiet) = (survey(["W01", "W02", "W03", "W11"]), survey(["W01", "W02", "W03", "W04"]))
-  var later = Form { ..spoke, date: february([]).date, evidence: [] }
-  expect lines_on(for_inspector([spoke, later]), "overtime").has("Carried rating: high")
+  (spoke, kept_quiet) = (boiler_room_spoke(), boiler_room_kept_quiet())
+  var later = in_february(Form { ..spoke, evidence: [] })
+  expect lines_on(for_inspector([spoke, later]), "pay").has("Carried rating: high")
 
   told = for_factory([spoke, later])
   expect told.contains("Overall rating: at least medium\n")
   expect told.ends_with("  Carried rating: at least medium\n  No evidence was entered.\n")
   expect told == for_factory([kept_quiet, later])
 
-  later.evidence = answers("overtime", :compliance, ["W05", "W06", "W07"])
+  later.evidence = answers("pay", :compliance, ["W05", "W06", "W07"])
   expect for_factory([spoke, later]).contains("Progress: not rechecked")
   expect for_factory([spoke, later]) == for_factory([kept_quiet, later])
 
-  later.evidence += answers("overtime", :compliance, ["W11"])
-  expect lines_on(each_report([each(spoke, kept_quiet), later]), "overtime")
-    .has("Progress: resolved")
+  later.evidence += answers("pay", :compliance, ["W11"])
+  expect lines_on(each_report([each(spoke, kept_quiet), later]), "pay").has("Progress: resolved")
 }
-
-// The inspector rates these high and medium, but the factory is told "at least medium" of both.
-fn boiler_room_spoke() -> Form { survey(["W01", "W02", "W03", "W11"]) }
-fn boiler_room_kept_quiet() -> Form { survey(["W01", "W02", "W03", "W04"]) }
 
 fn in_february(entered: Form) -> Form { Form { ..entered, date: february([]).date } }
 
 test "a fall in the inspector's rating doesn't show the factory who spoke" {
   later = in_february(boiler_room_kept_quiet())
-  expect lines_on(for_inspector([boiler_room_spoke(), later]), "overtime")
-    .has("Carried rating: high")
+  expect lines_on(for_inspector([boiler_room_spoke(), later]), "pay").has("Carried rating: high")
   expect not for_inspector([boiler_room_kept_quiet(), later]).contains("Carried")
 
   told = for_factory([
@@ -464,32 +458,26 @@ test "a fall in the inspector's rating doesn't show the factory who spoke" {
 }
 
 test "the factory carries 'at least medium' past 'medium', since it may stand for 'high'" {
-  var later = in_february(survey(["W01", "W02", "W03", "W04", "W05", "W06"]))
+  var later = in_february(survey(with_boiler, [1, 2, 3, 4, 5, 6]))
   later.questions[0].severity = :minor
   (first, overall) = each((boiler_room_spoke(), "high"), (boiler_room_kept_quiet(), "medium"))
   expect for_inspector([first, later]).contains("Overall rating: {overall}\n")
 
   told = for_factory([first, later])
   expect told.contains("Overall rating: at least medium\n")
-  expect lines_on(told, "overtime") == [
+  expect lines_on(told, "pay") == [
     "Rating: medium",
     "Progress: continuing, open since 2027-01-05",
     "Carried rating: at least medium",
   ]
 }
 
-fn with_remedy(take entered: Form, id: Str, remedy: Remedy) -> Form {
-  edit question = entered.questions.first_where(listed => listed.id == id) else panic("not listed")
-  question.remedy = remedy
-  entered
-}
-
 // January orders the east door unlocked. February finds it open, but another one locked.
 fn two_doors(second_action: Str) -> List<Form> {
-  later = visit_on(2, 4, exits_seen(:compliance, "Cutting") + exits_seen(:violation, "Sewing"))
+  later = february(exits_seen(:compliance, "Cutting") + exits_seen(:violation, "Sewing"))
   [
-    with_remedy(Form.parse(example), "exits", Remedy { action: "Unlock the east door.", days: 1 }),
-    with_remedy(later, "exits", Remedy { action: second_action, days: 1 }),
+    example().with_remedy("exits", Remedy { action: "Unlock the east door.", days: 1 }),
+    later.with_remedy("exits", Remedy { action: second_action, days: 1 }),
   ]
 }
 
@@ -506,7 +494,7 @@ test "a later visit's action is printed after the first, and each is overdue by 
 }
 
 test "an unlisted issue keeps all its actions, and counts as overdue once" {
-  unlisting = Form { ..visit_on(3, 1, []), questions: [] }
+  unlisting = Form { ..march([]), questions: [] }
   report = each_report(two_doors("Unchain the north door.") + [unlisting])
   expect report.contains("Open issues: 2 (1 overdue)\n")
   expect lines_on(report, "exits").last_items(4) == [
@@ -525,22 +513,19 @@ test "a later action that names an interviewee stops the factory's version" {
 // January allows 180 days on overtime, and February has this remedy for it.
 fn overtime_twice(remedy: Remedy, evidence: List<Entry>) -> List<Form> {
   first = Remedy { action: "Make overtime voluntary.", days: 180 }
-  [
-    with_remedy(Form.parse(example), "overtime", first),
-    with_remedy(visit_on(2, 4, evidence), "overtime", remedy),
-  ]
+  [example().with_remedy("overtime", first), february(evidence).with_remedy("overtime", remedy)]
 }
 
 test "actions that print the same appear once, with their earliest date" {
   action = each("Make overtime voluntary.", " Make  overtime\nvoluntary. ")
   (days, due) = each((0, "2027-02-04"), (365, "2027-07-04"))
-  report = each_report(overtime_twice(Remedy { action, days }, january().evidence))
+  report = each_report(overtime_twice(Remedy { action, days }, example().evidence))
   expect lines_on(report, "overtime")[2..] == ["Action: Make overtime voluntary.", "Due: {due}"]
 }
 
 test "actions are in the order first given, and any one of them makes the issue overdue" {
-  forms = overtime_twice(Remedy { action: "Post the rota.", days: 0 }, january().evidence)
-  report = each_report(forms + [visit_on(3, 1, [])])
+  forms = overtime_twice(Remedy { action: "Post the rota.", days: 0 }, example().evidence)
+  report = each_report(forms + [march([])])
   expect report.contains("Open issues: 2 (1 overdue)\n")
   expect lines_on(report, "overtime")[3..] == [
     "Action: Make overtime voluntary.",
@@ -553,7 +538,7 @@ test "actions are in the order first given, and any one of them makes the issue 
 test "a visit that only suspects an open issue orders nothing, then or later" {
   rota = Remedy { action: "Post the rota.", days: 0 }
   forms = overtime_twice(rota, answers("overtime", :violation, ["W01"]))
-  report = each_report(if each(true, false) { forms + [visit_on(3, 1, [])] } else { forms })
+  report = each_report(if each(true, false) { forms + [march([])] } else { forms })
   expect lines_on(report, "overtime")[3..]
     == ["Action: Make overtime voluntary.", "Due: 2027-07-04"]
 }
@@ -574,10 +559,7 @@ fn Call.form(self, day: time.Day) -> Form {
     :unlisted => return Form { ..visit_on(1, day, []), questions: [] }
   }
 
-  with_remedy(visit_on(1, day, evidence), "exits", Remedy {
-    action: "Unlock {@door}.",
-    days: @days,
-  })
+  visit_on(1, day, evidence).with_remedy("exits", Remedy { action: "Unlock {@door}.", days: @days })
 }
 
 test "every order is in both reports until its issue is resolved, and is never put off" (
@@ -602,8 +584,8 @@ test "every order is in both reports until its issue is resolved, and is never p
 // Two workers in Cutting and the boiler room's one report overtime. In February these deny it.
 fn overtime_denied_by(workers: [Str]) -> List<Form> {
   [
-    visit_on(1, 5, answers("overtime", :violation, ["W09", "W10", "W15"])),
-    visit_on(2, 4, answers("overtime", :compliance, workers)),
+    january(answers("overtime", :violation, ["W09", "W10", "W15"])),
+    february(answers("overtime", :compliance, workers)),
   ]
 }
 
@@ -628,13 +610,13 @@ test "an answer from each department resolves it, but only if there are enough i
 }
 
 test "a department's only worker has to be asked again, whatever she said" {
-  var kept_quiet = Form.parse(example)
+  var kept_quiet = example()
   for edit entry in kept_quiet.evidence {
     if entry.source == :interview("W15") { entry.shows = :compliance }
   }
 
-  later = visit_on(2, 4, answers("overtime", :compliance, ["W01", "W02", "W09"]))
-  forms = [each(Form.parse(example), kept_quiet), later]
+  later = february(answers("overtime", :compliance, ["W01", "W02", "W09"]))
+  forms = [each(example(), kept_quiet), later]
   expect lines_on(each_report(forms), "overtime")[1..]
     == ["Progress: not rechecked, open since 2027-01-05", "Carried rating: high"]
   expect for_inspector(forms).contains("  Missing: an answer from Boiler room\n")
@@ -643,9 +625,9 @@ test "a department's only worker has to be asked again, whatever she said" {
 
 // After January's locked exit in Cutting, February's one sign is too little to establish it.
 fn exits_suspected(source: Source, department: Text, then_seen: List<Entry>) -> List<Form> {
-  var second = visit_on(2, 4, [Entry { question: "exits", source, department, shows: :violation }])
+  var second = february([Entry { question: "exits", source, department, shows: :violation }])
   second.questions[1].standard = none
-  [Form.parse(example), second, visit_on(3, 1, then_seen)]
+  [example(), second, march(then_seen)]
 }
 
 test "a violation that was seen or documented has to be rechecked, even if only suspected" {
@@ -667,7 +649,7 @@ test "an interview at a visit that only suspects the issue adds nothing to reche
 }
 
 test "both reports say which questions nobody looked into, and how many" {
-  var entered = Form.parse(example)
+  var entered = example()
   entered.evidence.retain(entry => entry.question != "age")
   report = each_report([entered])
   expect report.contains("1 unsupported\nNot examined: 1 of 4\nOverall rating: critical\n")
@@ -682,7 +664,7 @@ test "both reports say which questions nobody looked into, and how many" {
 }
 
 test "a form with no evidence doesn't read as a clean inspection" {
-  expect each_report([visit_on(1, 5, [])]).contains("""
+  expect each_report([january([])]).contains("""
     Issues: 0 established, 0 suspected, 4 unsupported
     Not examined: 4 of 4
     Overall rating: no finding
@@ -692,20 +674,20 @@ test "a form with no evidence doesn't read as a clean inspection" {
 }
 
 test "an open issue with no evidence says so last, but only if the latest form lists it" {
-  later = visit_on(2, 4, [])
-  report = each_report([Form.parse(example), later])
+  later = february([])
+  report = each_report([example(), later])
   expect report.contains("Not examined: 4 of 4\n")
   expect report.contains("  Carried rating: critical\n  No evidence was entered.\n\n[union]")
 
-  unlisting = each_report([Form.parse(example), Form { ..later, questions: [] }])
+  unlisting = each_report([example(), Form { ..later, questions: [] }])
   expect not unlisting.contains("Not examined:") and not unlisting.contains("No evidence")
 }
 
 // January has the first remedy for exits. February finds the same door locked, and has the second.
 fn locked_twice(first: Remedy, second: Remedy) -> List<Form> {
   [
-    with_remedy(Form.parse(example), "exits", first),
-    with_remedy(visit_on(2, 4, exits_seen(:violation, "Cutting")), "exits", second),
+    example().with_remedy("exits", first),
+    february(exits_seen(:violation, "Cutting")).with_remedy("exits", second),
   ]
 }
 
@@ -732,34 +714,34 @@ test "actions that differ only in a control character appear once" {
 }
 
 test "an action that names an interviewee stops the factory's version until it's resolved" {
-  first = with_remedy(Form.parse(example), "exits", Remedy { action: "Repay W01.", days: 1 })
-  expect for_factory([first, visit_on(2, 4, [])]) fails NamesInterviewee { worker: "W01", .. }
+  first = example().with_remedy("exits", Remedy { action: "Repay W01.", days: 1 })
+  expect for_factory([first, february([])]) fails NamesInterviewee { worker: "W01", .. }
 
-  second = visit_on(2, 4, exits_seen(:compliance, "Cutting"))
+  second = february(exits_seen(:compliance, "Cutting"))
   expect lines_on(each_report([first, second]), "exits")[1..] == ["Progress: resolved"]
 
-  locked = visit_on(3, 1, exits_seen(:violation, "Cutting"))
-  third = with_remedy(locked, "exits", Remedy { action: "Unlock it.", days: 1 })
+  locked = march(exits_seen(:violation, "Cutting"))
+  third = locked.with_remedy("exits", Remedy { action: "Unlock it.", days: 1 })
   expect lines_on(each_report([first, second, third]), "exits")[1..]
     == ["Progress: recurred", "Action: Unlock it.", "Due: 2027-03-02"]
 }
 
 test "a department that was renamed has to be rechecked under its old name" {
-  var later = visit_on(2, 4, exits_seen(:compliance, "Cutting room"))
+  var later = february(exits_seen(:compliance, "Cutting room"))
   later.departments[1].name = "Cutting room"
-  expect lines_on(each_report([Form.parse(example), later]), "exits")
+  expect lines_on(each_report([example(), later]), "exits")
     .has("Progress: not rechecked, open since 2027-01-05")
-  expect for_inspector([Form.parse(example), later])
+  expect for_inspector([example(), later])
     .contains("  Missing: an observation or other document showing compliance in Cutting\n")
 
   later.departments.push(form.Department { name: "Cutting" })
   later.evidence += exits_seen(:compliance, "Cutting")
-  expect lines_on(each_report([Form.parse(example), later]), "exits").has("Progress: resolved")
+  expect lines_on(each_report([example(), later]), "exits").has("Progress: resolved")
 }
 
 test "a department that lacks both an observation and an answer is in both lists" {
   evidence = exits_seen(:violation, "Cutting") + answers("exits", :compliance, ["W09"])
-  expect for_inspector([visit_on(1, 5, evidence), visit_on(2, 4, [])]).contains(
+  expect for_inspector([january(evidence), february([])]).contains(
     "  Missing: an observation or other document showing compliance in Cutting; "
       + "answers from at least 1 worker; an answer from Cutting\n"
   )
@@ -768,7 +750,7 @@ test "a department that lacks both an observation and an answer is in both lists
 test "the factory's carried rating goes by the minimum of the visit that gave it" {
   evidence = answers("overtime", :violation, ["W01", "W02", "W03", "W09", "W10", "W11"])
     + answers("overtime", :compliance, ["W04", "W05", "W06", "W07", "W08", "W12", "W13", "W14"])
-  var first = visit_on(1, 5, evidence), later = visit_on(2, 4, [])
+  var first = january(evidence), later = february([])
   (then, now, carried) = each((3, 4, "high"), (4, 3, "at least medium"))
   first.minimum_group = then
   later.minimum_group = now
@@ -782,7 +764,7 @@ test "the factory's carried rating goes by the minimum of the visit that gave it
 test "signs at two visits don't add up to establish an issue" {
   seen = Entry { question: "age", source: :observation, department: "Sewing", shows: :violation }
   documented = Entry { ..seen, source: :other_document }
-  report = each_report([visit_on(1, 5, [seen]), visit_on(2, 4, [documented])])
+  report = each_report([january([seen]), february([documented])])
   expect report.contains("legal age?\n  Finding: suspected")
   expect lines_on(report, "age") == ["Rating: follow up"]
   expect report.contains("Open issues: 0 (0 overdue)\n")
