@@ -3,7 +3,7 @@ import ./form { Form }
 import ./inspector_report
 import ./samples {
   boiler_room_kept_quiet, boiler_room_spoke, denies, exhibit, form_with, interviews, reports,
-  survey, with_boiler,
+  rows_in, survey, with_boiler,
 }
 
 fn report_on(entered: Form) -> Text { FactoryReport.of(Inspection.of(entered)).render() }
@@ -97,9 +97,7 @@ test "a department that's named like the pooled row is counted in it" {
     """)
 }
 
-fn row_labels(report: Str) -> List<Text> {
-  report.lines().filter(line => line.starts_with("    ")).map(line => line.trim().cut(':').0)
-}
+fn row_labels(report: Str) -> List<Text> { rows_in(report).map(row => row.trim().cut(':').0) }
 
 // The names come from a report itself, so this covers any label that a later change adds.
 test "no two rows read alike, even if a department is named after one" {

@@ -1,16 +1,15 @@
 // Compares both reports on generated visits with a plain model, which is written from README.md.
 import random
 import time
+import ./drawn { Fact, Minimum, Place, Rules, Topic, Worker, departments, everywhere, form_for }
 import ./factory_report { FactoryReport }
 import ./form { Form }
 import ./history { History }
 import ./inspection { Inspection }
 import ./inspector_report
+import ./plain_model { count, model_told, model_verdict, model_worst }
 import ./remedy { Remedy }
-import ./report_model {
-  Fact, Minimum, Place, Rules, Topic, Worker, count, departments, everywhere, form_for,
-  model_counts, model_told, model_verdict, model_worst, rows_in,
-}
+import ./samples { rows_in }
 
 type Days = Int where 0 <= it <= 3
 type Task = Int where 0 <= it < 3
@@ -73,8 +72,7 @@ fn Visit.verdict(self, q: Int, is_factory: Bool = false) -> (Text, Text) {
   (facts, severity) = (round.facts(), round.topic.severity)
   if not is_factory { return model_verdict(facts, @rules_for(q), severity) }
 
-  rows = model_counts(facts, @minimum).lines().count(line => line.starts_with("    "))
-  model_told(facts, @rules_for(q), severity, rows)
+  model_told(facts, @rules_for(q), severity, @minimum)
 }
 
 fn Visit.status(self, q: Int) -> Text { @verdict(q).0.cut(',').0 }
@@ -302,7 +300,9 @@ test "management's records of compliance, at any visits, change no progress, rat
   expect outlines(forms) == before
 }
 
-fn rows_at(entered: Form) -> List<Text> { rows_in(FactoryReport.of(Inspection.of(entered))) }
+fn rows_at(entered: Form) -> List<Text> {
+  rows_in(FactoryReport.of(Inspection.of(entered)).render())
+}
 
 // This compares all that the library hands out, and so also what a later change adds to it.
 test "a swap of two answers at any visit shows only if it changes that visit's rows" (

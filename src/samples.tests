@@ -1,4 +1,4 @@
-// Short ways for tests to write their inputs.
+// Short ways for tests to write their inputs, and to read a report.
 import time
 import ./evidence { Evidence, Source, Stance }
 import ./form { Department, Entry, Form, Question }
@@ -74,3 +74,9 @@ pub const with_boiler: List<(Text, Int)> = [("Sewing", 10), ("Boiler", 1)]
 // The inspector rates these high and medium, but the factory is told "at least medium" of both.
 pub fn boiler_room_spoke() -> Form { survey(with_boiler, [1, 2, 3, 11]) }
 pub fn boiler_room_kept_quiet() -> Form { survey(with_boiler, [1, 2, 3, 4]) }
+
+// Returns the rows of counts in the factory's version, such as "Sewing: 5 of 8". They stand under
+// an issue's total, so they're its only lines that are indented twice.
+pub fn rows_in(report: Str) -> List<Text> {
+  report.lines().filter(line => line.starts_with("    ")).map(line => Text(line))
+}
