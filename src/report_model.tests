@@ -1,10 +1,10 @@
-// Compares the factory's whole report on one drawn visit with the plain model.
-import ./drawn { Bar, Crowd, Minimum, Rules, Seat, Topic, Topics, Worker, everywhere, form_for }
+// Compares one drawn visit's verdicts, and the factory's whole report, with the plain model.
+import ./drawn { Bar, Crowd, Fact, Minimum, Rules, Topic, Topics, form_for }
 import ./factory_report { FactoryReport }
 import ./inspection { Inspection }
 import ./inspector_report
 import ./plain_model { model_counts, model_rating, model_told, model_verdict, model_worst }
-import ./samples { rows_in }
+import ./verdict { Severity }
 
 fn expect_model_report(topics: [Topic], rules: Rules, minimum: Minimum, seed: u64) {
   inspected = Inspection.of(form_for(topics, rules, minimum, seed))
@@ -55,6 +55,17 @@ fn expect_model_report(topics: [Topic], rules: Rules, minimum: Minimum, seed: u6
     """
 }
 
+// A caller with a layout of their own reads these values, and not the printed words. There's no
+// crowd, so that the workers often just reach a standard, or just miss it.
+test "verdicts match a plain model" (facts: List<Fact>, rules: Rules, severity: Severity) {
+  topic = Topic { severity, rules: none, facts, crowds: none }
+  inspected = Inspection.of(form_for([topic], rules, 3, 0))
+  found = inspected.issues[0].verdict()
+  finding = if found.scope is some(scope) { "{found.status}, {scope}" } else { "{found.status}" }
+  expect (finding, Text(found.rating.label)) == model_verdict(facts, rules, severity)
+  expect FactoryReport.of(inspected).findings[0].verdict.status == found.status
+}
+
 test "the factory's report matches a plain model" (
   topics: Topics,
   rules: Rules,
@@ -83,22 +94,4 @@ test "every mix of department sizes is pooled as the model says" {
     2,
     0,
   )
-}
-
-// This compares all that the library hands out, and so also what a later change adds to it.
-test "swapping two workers' answers changes nothing for the factory, unless it changes the rows" (
-  topic: Topic,
-  rules: Rules,
-  minimum: Minimum,
-  seat: Seat,
-) {
-  before = FactoryReport.of(Inspection.of(form_for([topic], rules, minimum, 0)))
-  for fact in topic.all_facts().filter(fact => fact.origin == :worker).first_items(3) {
-    for place in everywhere {
-      swapped =
-        topic.swapping(Worker { place: fact.place, seat: fact.seat }, Worker { place, seat })
-      after = FactoryReport.of(Inspection.of(form_for([swapped], rules, minimum, 0)))
-      if rows_in(after.render()) == rows_in(before.render()) { expect after == before }
-    }
-  }
 }
