@@ -19,13 +19,14 @@ pub spec fn answering(items: [Evidence]) -> Int {
 }
 
 // True if an observation or any document showed the violation there.
-pub spec fn was_seen_in(items: [Evidence], department: Text) -> Bool {
+pub spec fn needs_exhibit_in(items: [Evidence], department: Text) -> Bool {
   any item in items {
     item.department == department and item.source is not :interview(_) and item.shows == :violation
   }
 }
 
-pub spec fn was_asked_in(items: [Evidence], department: Text) -> Bool {
+// True if anyone there answered, whatever they said.
+pub spec fn needs_voice_in(items: [Evidence], department: Text) -> Bool {
   any item in items {
     item.department == department and item.source is :interview(_)
   }
@@ -36,9 +37,9 @@ pub spec fn is_needed(need: Need, then: Issue) -> Bool {
   if need is not :exhibit(_) and status_of(then) != :established { return false }
 
   match need {
-    :exhibit(department) => was_seen_in(then.evidence, department)
+    :exhibit(department) => needs_exhibit_in(then.evidence, department)
     :answers(workers) => workers == min(then.standard.established.workers, answering(then.evidence))
-    :voice(department) => was_asked_in(then.evidence, department)
+    :voice(department) => needs_voice_in(then.evidence, department)
   }
 }
 

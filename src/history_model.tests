@@ -136,24 +136,24 @@ fn model_progress(visits: [Visit], q: Int) -> Text? {
 
 fn model_missing(since: [Visit], now: Visit, q: Int) -> Text {
   open = since.filter(then => then.status(q) == "established")
-  unseen = everywhere.filter(place => since.any(then => lacks_exhibit(then, now, q, place)))
-  unheard = everywhere.filter(place => open.any(then => lacks_voice(then, now, q, place)))
-  wanted = open
+  exhibits = everywhere.filter(place => since.any(then => lacks_exhibit(then, now, q, place)))
+  voices = everywhere.filter(place => open.any(then => lacks_voice(then, now, q, place)))
+  answers = open
     .filter(then => lacks_answers(then, now, q))
     .map(then => min(then.rules_for(q).established.workers, count(then.facts(q), everywhere).asked))
 
   var parts = List<Text>()
-  if unseen.size > 0 {
-    places = unseen.map(place => departments[place]).join(", ")
+  if exhibits.size > 0 {
+    places = exhibits.map(place => departments[place]).join(", ")
     parts.push("an observation or other document showing compliance in {places}")
   }
 
-  if wanted.max() is some(most) {
+  if answers.max() is some(most) {
     parts.push("answers from at least {most.with_noun("worker", "workers")}")
   }
 
-  if unheard.size > 0 {
-    parts.push("an answer from {unheard.map(place => departments[place]).join(", ")}")
+  if voices.size > 0 {
+    parts.push("an answer from {voices.map(place => departments[place]).join(", ")}")
   }
 
   parts.join("; ")

@@ -100,25 +100,27 @@ fn list_departments(departments: [Text]) -> Text {
 }
 
 fn describe_missing(missing: [Need]) -> Text {
-  var unseen = List<Text>(), unheard = List<Text>(), workers = 0
+  var exhibits = List<Text>(), voices = List<Text>(), answers = 0
   for need in missing {
     match need {
-      :exhibit(department) => unseen.push(department)
-      :answers(needed) => workers = max(workers, needed)
-      :voice(department) => unheard.push(department)
+      :exhibit(department) => exhibits.push(department)
+      :answers(workers) => answers = max(answers, workers)
+      :voice(department) => voices.push(department)
     }
   }
 
   var parts = List<Text>()
-  if not unseen.is_empty() {
-    parts.push("an observation or other document showing compliance in {list_departments(unseen)}")
+  if not exhibits.is_empty() {
+    parts.push(
+      "an observation or other document showing compliance in {list_departments(exhibits)}"
+    )
   }
 
-  if workers > 0 {
-    parts.push("answers from at least {workers.with_noun("worker", "workers")}")
+  if answers > 0 {
+    parts.push("answers from at least {answers.with_noun("worker", "workers")}")
   }
 
-  if not unheard.is_empty() { parts.push("an answer from {list_departments(unheard)}") }
+  if not voices.is_empty() { parts.push("an answer from {list_departments(voices)}") }
   parts.join("; ")
 }
 

@@ -1,6 +1,6 @@
 // What a later visit has to cover before it can resolve an issue.
 import ./evidence { Evidence, count_workers }
-import ./following { is_met, is_needed, status_of, was_asked_in, was_seen_in }
+import ./following { is_met, is_needed, needs_exhibit_in, needs_voice_in, status_of }
 import ./inspection { Issue }
 import ./names { NameKey }
 import ./verdict { Status }
@@ -14,36 +14,40 @@ pub type Need =
 //
 // This must go by who was asked, and never by what they said. The factory is told whether these
 // were met, so a need to return to where a worker complained would give that worker away.
+//
+// This takes the issue's status only to save time, since the caller has just weighed the issue.
 pub fn needs_of(then: Issue, status: Status) -> List<Need> {
-  claim if status == status_of(then) {
-    every need: Need { result.has(need) == is_needed(need, then) }
-  }
+  proved require status == status_of(then)
 
-  looks = looks_needed(then.evidence)
-  if status != :established { return looks }
+  claim every need: Need { result.has(need) == is_needed(need, then) }
+
+  exhibits = exhibits_needed(then.evidence)
+  if status != :established { return exhibits }
 
   workers = min(then.standard.established.workers, count_workers(then.evidence).asked())
-  looks + [Need.answers(workers)] + voices_needed(then.evidence)
+  exhibits + [Need.answers(workers)] + voices_needed(then.evidence)
 }
 
-fn looks_needed(then: [Evidence]) -> List<Need> {
+fn exhibits_needed(then: [Evidence]) -> List<Need> {
   claim every need: Need {
-    result.has(need) == (need is :exhibit(department) and was_seen_in(then, department))
+    result.has(need) == (need is :exhibit(department) and needs_exhibit_in(then, department))
   }
 
-  seen = then.filter(item => item.source is not :interview(_) and item.shows == :violation)
-  department_names(seen).map(name => Need.exhibit(name))
+  signs = then.filter(item => item.source is not :interview(_) and item.shows == :violation)
+  department_spellings(signs).map(name => Need.exhibit(name))
 }
 
 fn voices_needed(then: [Evidence]) -> List<Need> {
   claim every need: Need {
-    result.has(need) == (need is :voice(department) and was_asked_in(then, department))
+    result.has(need) == (need is :voice(department) and needs_voice_in(then, department))
   }
 
-  department_names(then.filter(item => item.source is :interview(_))).map(name => Need.voice(name))
+  department_spellings(then.filter(item => item.source is :interview(_)))
+    .map(name => Need.voice(name))
 }
 
-fn department_names(items: [Evidence]) -> List<Text> {
+// A need keeps its department as the form spelled it, so that the inspector can be told.
+fn department_spellings(items: [Evidence]) -> List<Text> {
   claim every name: Text {
     result.has(name) == any item in items { item.department == name }
   }
@@ -51,12 +55,13 @@ fn department_names(items: [Evidence]) -> List<Text> {
   Set.of(items.map(item => item.department[..])).map(name => Text(name))
 }
 
-fn departments_of(items: [Evidence]) -> Set<NameKey> {
+// A later form may spell a department another way, so it meets a need by the name's key.
+fn department_keys(items: [Evidence]) -> Set<NameKey> {
   claim every key: NameKey {
     result.has(key) == any item in items { names.key(item.department) == key }
   }
 
-  Set.of(department_names(items).map(name => names.key(name)))
+  Set.of(department_spellings(items).map(name => names.key(name)))
 }
 
 // Management's own records meet no need.
@@ -65,15 +70,15 @@ pub fn unmet(needs: [Need], now: [Evidence]) -> List<Need> {
     result.has(need) == (needs.has(need) and not is_met(need, now))
   }
 
-  answered = count_workers(now).asked()
-  heard = departments_of(now.filter(item => item.source is :interview(_)))
-  cleared = departments_of(
+  answers = count_workers(now).asked()
+  voices = department_keys(now.filter(item => item.source is :interview(_)))
+  exhibits = department_keys(
     now.filter(item => item.source is :observation | :other_document and item.shows == :compliance)
   )
 
   needs.filter(need => match need {
-    :exhibit(department) => not cleared.has(names.key(department))
-    :answers(workers) => answered < workers
-    :voice(department) => not heard.has(names.key(department))
+    :exhibit(department) => not exhibits.has(names.key(department))
+    :answers(workers) => answers < workers
+    :voice(department) => not voices.has(names.key(department))
   })
 }

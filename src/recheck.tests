@@ -30,9 +30,9 @@ test "as many workers have to answer as the standard needs, or as answered befor
   (before, needed) = each((1, 1), (2, 2), (3, 3), (9, 3))
   expect lacking(interviews(1, before - 1), interviews(0, needed)) == []
 
-  unheard: List<Need> = if needed == 1 { [:voice("Sewing")] } else { [] }
+  voices: List<Need> = if needed == 1 { [:voice("Sewing")] } else { [] }
   expect lacking(interviews(1, before - 1), interviews(0, needed - 1))
-    == [Need.answers(needed)] + unheard
+    == [Need.answers(needed)] + voices
 }
 
 test "a worker who answers twice counts once, then and now" {
