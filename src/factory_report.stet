@@ -164,14 +164,11 @@ proof fn each_rating_is_true(
   }
 
   claim are_true_of(report.ratings(), inspectors_ratings(issues, standings, unlisted))
-  claim every at, finding in report.findings {
-    report.ratings()[at] == finding.verdict.rating
-      and report.ratings()[issues.size + at] == standings[at].for_factory().rating()
-  }
 
-  claim every at, issue in unlisted {
-    report.ratings()[2 * issues.size + at] == issue.standing.for_factory().rating()
-  }
+  // The overall rating is the worst of these, so it leaves none out.
+  claim every finding in report.findings { report.ratings().has(finding.verdict.rating) }
+  claim every standing in standings { report.ratings().has(standing.for_factory().rating()) }
+  claim every issue in unlisted { report.ratings().has(issue.standing.for_factory().rating()) }
 }
 
 pub fn FactoryReport.of(take inspected: Inspection) -> FactoryReport fails NamesInterviewee {

@@ -163,11 +163,19 @@ spec fn inspectors_carried(standing: Standing) -> Rating {
   carried_or(no_findings, standing.carried).for_inspector
 }
 
+// The inspector's overall rating is the worst of these.
 pub spec fn inspectors_ratings(
   issues: [Issue],
   standings: [Standing],
   unlisted: [UnlistedIssue],
 ) -> [Rating] {
+  claim every issue in issues {
+    if issue.verdict() returns found { result.has(found.rating) }
+  }
+
+  claim every standing in standings { result.has(inspectors_carried(standing)) }
+  claim every issue in unlisted { result.has(inspectors_carried(issue.standing)) }
+
   issues.map(issue => issue.verdict().rating) + (
     standings.map(inspectors_carried) + unlisted.map(issue => inspectors_carried(issue.standing))
   )

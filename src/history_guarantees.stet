@@ -1,7 +1,7 @@
 // Proofs of what can't close an issue, or change how it's followed.
 import ./counting { any_split_same_count }
 import ./evidence { Evidence, deniers, speakers }
-import ./factory_report { FactoryReport, Finding, covers }
+import ./factory_report { FactoryReport, Finding }
 import ./factory_verdict { rank }
 import ./following {
   answering, are_merged_from, establishes, inspectors_ratings, is_met, is_needed, is_needed_by_any,
@@ -10,14 +10,13 @@ import ./following {
 }
 import ./form { GroupSize }
 import ./guarantees { repeats_and_clean_records_change_nothing }
-import ./history { History }
-import ./inspection { Issue }
-import ./progress { Case, Sighting }
+import ./history { History, UnlistedIssue }
+import ./inspection { Inspection, Issue }
+import ./progress { Case, Sighting, Standing }
 import ./ratings { Ratings, carried_or, no_findings }
 import ./reading { same_name }
 import ./recheck { Need }
 import ./remedy { Order }
-import ./verdict { StatedRating }
 
 spec fn rechecks(now: Issue, then: Sighting) -> Bool {
   (every item in now.evidence { item.shows == :compliance }) and every need: Need {
@@ -114,11 +113,56 @@ pub proof fn no_department_goes_unheard(now: Issue, open: [Sighting], at: Int, a
   prove is_needed_by_any(:voice(answer.department), open)
 }
 
-// True if `then` established an issue that no visit has resolved since, the latest included.
+// True if `then` opened an issue, or found a sign of it while it was open, and no visit has
+// resolved it since, the latest included.
 spec fn is_still_open(then: Sighting, sightings: [Sighting], latest: [Issue]) -> Bool {
   open = open_after(trail_of(then.issue.id, sightings))
   open.has(then) and every issue in latest {
     if same_name(issue.id, then.issue.id) { not resolves(issue, open) }
+  }
+}
+
+// True if some issue, listed or not, is now rated as badly as `was` for both readers.
+spec fn has_one_as_bad(
+  was: Ratings,
+  latest: Inspection,
+  standings: [Standing],
+  unlisted: [UnlistedIssue],
+) -> Bool {
+  (any at, standing in standings {
+    at < latest.issues.size
+      and Ratings.of(latest.issues[at], latest.minimum_group) returns _
+      and carried_or(Ratings.of(latest.issues[at], latest.minimum_group), standing.carried)
+        .are_as_bad_as(was)
+  })
+    or any issue in unlisted {
+      carried_or(no_findings, issue.standing.carried).are_as_bad_as(was)
+    }
+}
+
+// This is the argument for both overall ratings.
+proof fn an_open_issue_is_covered(visits: History, then: Sighting) {
+  spec issues = visits.latest.issues
+  spec sightings = visits.sightings()
+
+  require is_still_open(then, sightings, issues)
+  require visits.standings() returns _, visits.unlisted() returns _
+  require every issue in issues { Finding.of(issue, visits.latest.minimum_group) returns _ }
+
+  claim if Ratings.of(then.issue, then.minimum) returns was {
+    has_one_as_bad(was, visits.latest, visits.standings(), visits.unlisted())
+  }
+
+  // Either the latest form lists the issue, or it's among the unlisted ones. Its standing there
+  // comes from the same visits, `then` included.
+  if issues.find_where(issue => same_name(issue.id, then.issue.id)) is some(at) {
+    prove trail_of(issues[at].id, sightings) == trail_of(then.issue.id, sightings)
+  } else {
+    unlisted = visits.unlisted()
+    prove any issue in unlisted { same_name(issue.id, then.issue.id) }
+    if unlisted.find_where(issue => same_name(issue.id, then.issue.id)) is some(at) {
+      prove trail_of(unlisted[at].id, sightings) == trail_of(then.issue.id, sightings)
+    }
   }
 }
 
@@ -140,56 +184,12 @@ pub proof fn no_visit_improves_the_inspectors_overall_rating(visits: History, th
     }
   }
 
-  // Either the latest form lists the issue, or it's among the unlisted ones.
-  if visits.standings() returns standings
-      and visits.unlisted() returns unlisted
-      and Ratings.of(then.issue, then.minimum) returns was {
-    ratings = inspectors_ratings(issues, standings, unlisted)
-    if issues.find_where(issue => same_name(issue.id, then.issue.id)) is some(at) {
-      prove trail_of(issues[at].id, visits.sightings())
-        == trail_of(then.issue.id, visits.sightings())
-      prove max(Int(ratings[at]), Int(ratings[issues.size + at])) >= Int(was.for_inspector)
-    } else {
-      prove any issue in unlisted { same_name(issue.id, then.issue.id) }
-      if unlisted.find_where(issue => same_name(issue.id, then.issue.id)) is some(at) {
-        prove trail_of(unlisted[at].id, visits.sightings())
-          == trail_of(then.issue.id, visits.sightings())
-        prove Int(ratings[2 * issues.size + at]) >= Int(was.for_inspector)
-      }
-    }
+  if visits.standings() returns _ and visits.unlisted() returns _ {
+    an_open_issue_is_covered(visits, then)
   }
 }
 
-proof fn an_open_issue_is_covered(visits: History, then: Sighting, overall: StatedRating) {
-  spec issues = visits.latest.issues
-
-  require is_still_open(then, visits.sightings(), issues)
-  require visits.standings() returns _, visits.unlisted() returns _
-  require covers(overall, visits.latest, visits.standings(), visits.unlisted())
-
-  claim if Ratings.of(then.issue, then.minimum) returns was {
-    rank(overall) >= rank(was.for_factory)
-  }
-
-  if Ratings.of(then.issue, then.minimum) returns was {
-    if issues.find_where(issue => same_name(issue.id, then.issue.id)) is some(at) {
-      prove trail_of(issues[at].id, visits.sightings())
-        == trail_of(then.issue.id, visits.sightings())
-      finding = Finding.of(issues[at], visits.latest.minimum_group)
-      prove max(rank(finding.verdict.rating), rank(visits.standings()[at].for_factory().rating()))
-        >= rank(was.for_factory)
-    } else {
-      unlisted = visits.unlisted()
-      prove any issue in unlisted { same_name(issue.id, then.issue.id) }
-      if unlisted.find_where(issue => same_name(issue.id, then.issue.id)) is some(at) {
-        prove trail_of(unlisted[at].id, visits.sightings())
-          == trail_of(then.issue.id, visits.sightings())
-        prove rank(unlisted[at].standing.for_factory().rating()) >= rank(was.for_factory)
-      }
-    }
-  }
-}
-
+// The same holds for the factory, whose report is proved to cover each rating that it's given.
 pub proof fn no_visit_improves_the_factorys_overall_rating(visits: History, then: Sighting) {
   require is_still_open(then, visits.sightings(), visits.latest.issues)
 
@@ -198,9 +198,7 @@ pub proof fn no_visit_improves_the_factorys_overall_rating(visits: History, then
     rank(report.overall_rating()) >= rank(was.for_factory)
   }
 
-  if FactoryReport.of_history(visits) returns report {
-    an_open_issue_is_covered(visits, then, report.overall_rating())
-  }
+  if FactoryReport.of_history(visits) returns _ { an_open_issue_is_covered(visits, then) }
 }
 
 spec fn is_clean_record(item: Evidence) -> Bool {
