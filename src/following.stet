@@ -1,5 +1,8 @@
-// What it means to follow an issue across visits. Only claims and proofs use this, and it shares
-// nothing with the code that follows one, apart from how a visit is weighed and names are matched.
+// What it means to follow an issue across visits. Only claims and proofs use this.
+//
+// It shares three things with the code that follows one, so these claims wouldn't notice a slip in
+// them: how a visit is weighed and rated, which names match, and `one_line`, which decides whether
+// two actions print the same.
 import ./counting { count_different, without_repeats }
 import ./evidence { Evidence, deniers, speakers }
 import ./factory_verdict { rank }

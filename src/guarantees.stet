@@ -1,4 +1,8 @@
-// Proofs that compare the verdicts on two lists of evidence.
+// The guarantees about one visit, in this order:
+// - Repeats and records of compliance change no verdict.
+// - One worker's word neither establishes a violation nor makes it widespread.
+// - More signs of a violation never soften a verdict.
+// - A swap of two workers' answers shows the factory nothing, except in the rows.
 import ./counting {
   are_swapped, more_names_count_more, one_name_counts_once, same_names_same_count,
   swapped_names_same_count,

@@ -1,4 +1,8 @@
-// Proofs of what can't close an issue, or change how it's followed.
+// The guarantees across visits, in this order:
+// - A violation and its orders stay until a visit has rechecked it, wherever it was seen and
+//   wherever workers were asked.
+// - While an issue is open, neither report's overall rating is better than one that the issue had.
+// - Neither who said what, nor management's records of compliance, change how it's followed.
 import ./counting { any_split_same_count }
 import ./evidence { Evidence, deniers, speakers }
 import ./factory_report { FactoryReport, Finding }

@@ -101,10 +101,11 @@ fn lacks_voice(then: Visit, now: Visit, q: Int, place: Int) -> Bool {
 // `since` is all the visits from the one that opened the issue.
 fn rechecks(since: [Visit], now: Visit, q: Int) -> Bool { model_missing(since, now, q).is_empty() }
 
-// Returns the numbers of the visits that have established the issue since it opened.
-fn open_after(visits: [Visit], q: Int) -> List<Int> {
+// Returns the numbers of the visits that have established the issue since it opened, or none if
+// it isn't open.
+fn establishing_visits(visits: [Visit], q: Int) -> List<Int> {
   now = visits.last() else return []
-  before = open_after(visits[..visits.size - 1], q)
+  before = establishing_visits(visits[..visits.size - 1], q)
   if now.status(q) == "established" { return before + [visits.size - 1] }
 
   opened = before.first() else return []
@@ -117,8 +118,8 @@ fn open_after(visits: [Visit], q: Int) -> List<Int> {
 
 fn model_progress(visits: [Visit], q: Int) -> Text? {
   earlier = visits[..visits.size - 1]
-  opened = open_after(visits, q).first() else {
-    return if open_after(earlier, q).is_empty() { none } else { "resolved" }
+  opened = establishing_visits(visits, q).first() else {
+    return if establishing_visits(earlier, q).is_empty() { none } else { "resolved" }
   }
 
   if opened == earlier.size {
@@ -135,10 +136,10 @@ fn model_progress(visits: [Visit], q: Int) -> Text? {
 }
 
 fn model_missing(since: [Visit], now: Visit, q: Int) -> Text {
-  open = since.filter(then => then.status(q) == "established")
+  established = since.filter(then => then.status(q) == "established")
   exhibits = everywhere.filter(place => since.any(then => lacks_exhibit(then, now, q, place)))
-  voices = everywhere.filter(place => open.any(then => lacks_voice(then, now, q, place)))
-  answers = open
+  voices = everywhere.filter(place => established.any(then => lacks_voice(then, now, q, place)))
+  answers = established
     .filter(then => lacks_answers(then, now, q))
     .map(then => min(then.rules_for(q).established.workers, count(then.facts(q), everywhere).asked))
 
@@ -167,7 +168,7 @@ fn rank(rating: Text) -> Int { scale.find(rating) else panic("the issue was esta
 // Returns the day that each outstanding task is due, in the order that they were first given.
 fn model_deadlines(visits: [Visit], q: Int) -> Map<Int, Int> {
   var deadlines = Map<Int, Int>()
-  for n in open_after(visits, q) {
+  for n in establishing_visits(visits, q) {
     Demand { task, days, .. } = visits[n].round(q).remedy else continue
     if deadlines.get(task) is some(due) and due <= n + days { continue }
     deadlines[task] = n + days
@@ -179,17 +180,18 @@ fn model_deadlines(visits: [Visit], q: Int) -> Map<Int, Int> {
 // Returns the lines that follow the issue's rating.
 fn model_follow_up(visits: [Visit], q: Int, is_factory: Bool) -> List<Text> {
   latest = visits.size - 1
-  open = open_after(visits, q)
+  established = establishing_visits(visits, q)
   var lines = List<Text>()
   if visits.size > 1 and model_progress(visits, q) is some(progress) {
     lines.push("  Progress: {progress}")
     if progress.starts_with("not rechecked") and not is_factory {
-      lines.push("  Missing: {model_missing(visits[open[0]..latest], visits[latest], q)}")
+      lines.push("  Missing: {model_missing(visits[established[0]..latest], visits[latest], q)}")
     }
   }
 
-  ratings = open.map(n => visits[n].verdict(q, is_factory).1)
-  if ratings.max_by(rank) is some(worst) and (open.last() != latest or ratings.last() != worst) {
+  ratings = established.map(n => visits[n].verdict(q, is_factory).1)
+  if ratings.max_by(rank) is some(worst)
+      and (established.last() != latest or ratings.last() != worst) {
     lines.push("  Carried rating: {worst}")
   }
 
@@ -216,7 +218,7 @@ fn model_sections(visits: [Visit], is_factory: Bool) -> List<Text> {
 
   for n, visit in visits {
     for q in visit.listed() {
-      if latest.rounds[q] is not none or open_after(visits, q).first() != n { continue }
+      if latest.rounds[q] is not none or establishing_visits(visits, q).first() != n { continue }
 
       last =
         visits.find_last_where(other => other.rounds[q] is not none) else panic("it was listed")
@@ -245,7 +247,7 @@ fn model_lines(visits: [Visit], is_factory: Bool) -> List<Text> {
     "Overall rating: {if if_widespread == overall { "" } else { "at least " }}{overall}",
   ]
   if visits.size > 1 {
-    open = [0, 1].count(q => not open_after(visits, q).is_empty())
+    open = [0, 1].count(q => not establishing_visits(visits, q).is_empty())
     overdue = [0, 1].count(q => model_deadlines(visits, q).any((_, due) => due < visits.size - 1))
     summary.push("Open issues: {open} ({overdue} overdue)")
   }
@@ -340,7 +342,8 @@ fn rating_after(label: Str, lines: [Text]) -> Text {
   lines.filter_map(line => line.strip_prefix(label)).first() else panic("no such line")
 }
 
-// This reads only what was printed, and asks the model nothing but which visits hold an issue open.
+// This reads only what was printed, and asks the model nothing but which visits established an
+// issue.
 test "while an issue is open, no report is better overall than a rating that it has had" (
   visits: Visits,
 ) {
@@ -348,7 +351,7 @@ test "while an issue is open, no report is better overall than a rating that it 
   reports = List.filled_by(forms.size, n => outlines(forms[..n + 1]))
   for latest, now in reports {
     for q in 0..2 {
-      for n in open_after(visits[..latest + 1], q) {
+      for n in establishing_visits(visits[..latest + 1], q) {
         for (before, after) in [(reports[n].0, now.0), (reports[n].1, now.1)] {
           section =
             before.find_where(line => line.starts_with("[Q{q}]")) else panic("it was listed")
