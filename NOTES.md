@@ -25,15 +25,11 @@
    this issue has had in that report since it opened.
 
 ## Other rules
-- No document or observation of compliance lowers a finding, whatever backs it. The inspector sees
-  the conflict.
-- A pay slip is a document, whoever hands it over.
-- A worker who both reports and denies a violation counts as reporting it. The inspector is told.
-- Names match whatever their case, extra spaces or digits, and punctuation counts as a space:
-  `W-01`, `w01` and `W០១` are one worker, though `W1` is another.
+- In a name, extra spaces are ignored, punctuation counts as a space, and any script's digits match:
+  `W01` and `W០១` are one worker, though `W1` is another.
 - These Khmer spellings look the same, and are one name: `ចិន្តា` and `ចិន្ដា`, a syllable's
   signs in any order or doubled, a vowel typed as its two halves, and `សុី` for `ស៊ី`.
-- A name needs a letter or a digit. Invisible characters in it are ignored.
+- Invisible characters in a name are ignored.
 - Evidence has to part and accent a name's Latin words and numbers as the list does, so evidence
   from `SokDara` is refused if only `Sok Dara` is listed.
 - Among listed interviewees, a stroke or a ligature counts as an accent: `Đào` clashes with `Dao`,
@@ -43,13 +39,6 @@
   longer number or Latin word, so `Dara` isn't found in "Darany". A capital after a small letter
   starts a new word, and another script's digits start a new number.
 - A zero-width space counts as a space when an identifier's words are reversed for the search.
-- An unknown field, a name that's listed twice, or evidence with an unlisted name is refused.
-- A worker belongs to one department, and an interview counts toward that department.
-- A document that covers several departments has to be entered once for each.
-- Any one entry makes a question examined, even a management record of compliance.
-- A suspected issue has a scope too, which the factory is told on the same terms. Its rating
-  ranks below that of any established violation.
-- A department is small, on a question, if fewer than twice the minimum answered it there.
 - A department that is itself called "All other departments" is always pooled.
 - Reports list questions as they were entered, and departments by name. Their own wording is
   English.
