@@ -74,6 +74,7 @@ pub fn title(id: Str, question: Str) -> List<Piece> {
 
 pub fn Heading.pieces(self) -> List<Piece> {
   var pieces = title(@id, @question)
+  pieces.reserve(10)  // This only saves time, by making room for all that follows at once.
   pieces += [:own(:indent), :own(:finding), :status(@status)]
   if @scope is some(given) { pieces += [:own(:comma), :scope(given)] }
   pieces + [:own(:line), :own(:indent), :own(:rating), :rating(@rating), :own(:line)]
